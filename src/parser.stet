@@ -1,0 +1,126 @@
+// Reads a file of declarations. README.md describes the format.
+import scan { Scanner }
+import ./bounds { Alignment, Encoding, Length, Mantissa, Offset, Step }
+import ./records { Declarations, Element, Field, Record, Scalar }
+
+const word_bytes = ascii_set_where(c => c is 'a'..='z' | 'A'..='Z' | '0'..='9' | '_')
+
+pub fn parse(text: Str) -> Declarations {
+  var scanner = scan.new(text, scan.Comments { line: "#" })
+  encoding = parse_encoding(edit scanner)
+
+  var records = List<Record>(), types = Map<Text, Element>()
+  for scalar in Scalar.all { types[scalar.name] = :scalar(scalar) }
+  while scanner.skip_to_token() is not none {
+    record = parse_record(edit scanner, types)
+    types[record.name] = :record(records.size)
+    records.push(record)
+  }
+
+  Declarations { encoding, records }
+}
+
+fn parse_encoding(edit scanner: Scanner) -> Encoding {
+  expect_keyword(edit scanner, "bounds")
+  expect_keyword(edit scanner, "mantissa")
+  mantissa = parse_number(edit scanner, "a mantissa of 2 to 48 bits", n => Mantissa.of(n))
+
+  var encoding = Encoding { mantissa }
+  if scanner.eat_keyword("step", word_bytes) {
+    encoding.step = parse_number(edit scanner, "a step from 1 to 4", n => Step.of(n))
+  }
+
+  scanner.expect_token(";")
+  encoding
+}
+
+fn parse_record(edit scanner: Scanner, types: Map<Text, Element>) -> Record {
+  expect_keyword(edit scanner, "record")
+  (name, name_at) = parse_name(edit scanner, "a record's name")
+  if types.has(name) {
+    fail scanner.error_at(name_at, "there's already a type named {name}")
+  }
+
+  var align: Alignment? = none, is_ordered = false
+  loop {
+    if not is_ordered and scanner.eat_keyword("ordered", word_bytes) {
+      is_ordered = true
+    } else if align is none and scanner.eat_keyword("align", word_bytes) {
+      align = parse_number(edit scanner, "a power of two up to 2^48", n => Alignment.of(n))
+    } else {
+      break
+    }
+  }
+
+  scanner.expect_token("\{")
+  var fields = List<Field>(), names = Set<Text>()
+  while not scanner.eat_token("}") {
+    (field_name, at) = parse_name(edit scanner, "a field's name or \"}\"")
+    if names.has(field_name) {
+      fail scanner.error_at(at, "{name} already has a field named {field_name}")
+    }
+
+    names.add(field_name)
+    fields.push(parse_field(edit scanner, field_name, types))
+  }
+
+  if fields.is_empty() { fail scanner.error_at(name_at, "{name} has no fields") }
+  Record { name, fields, align: align else 1, is_ordered }
+}
+
+// Reads what follows a field's name.
+fn parse_field(edit scanner: Scanner, name: Str, types: Map<Text, Element>) -> Field {
+  scanner.expect_token(":")
+  (type_name, at) = parse_name(edit scanner, "a type")
+  element = types.get(type_name)
+    else fail scanner.error_at(at, "no type named {type_name} is declared before this record")
+
+  var field = Field { name, element }
+  while scanner.eat_token("[") {
+    field.dimensions.push(parse_number(edit scanner, "a count from 1 to 2^48", n => Length.of(n)))
+    scanner.expect_token("]")
+  }
+
+  loop {
+    if not field.is_protected and scanner.eat_keyword("protected", word_bytes) {
+      field.is_protected = true
+    } else if field.pin is none and scanner.eat_keyword("at", word_bytes) {
+      field.pin = parse_number(edit scanner, "an offset from 0 to 2^48", n => Offset.of(n))
+    } else {
+      break
+    }
+  }
+
+  scanner.expect_token(";")
+  field
+}
+
+fn expect_keyword(edit scanner: Scanner, keyword: Str) {
+  if not scanner.eat_keyword(keyword, word_bytes) { fail scanner.error("expected \"{keyword}\"") }
+}
+
+// Returns the next word, which may be empty, and where it starts.
+fn next_word(edit scanner: Scanner) -> (Text, Size) {
+  _ = scanner.skip_to_token()
+  at = scanner.offset()
+  (scanner.eat_word(word_bytes), at)
+}
+
+fn parse_name(edit scanner: Scanner, expected: Str) -> (Text, Size) {
+  (word, at) = next_word(edit scanner)
+  if word.is_empty() or word[0].is_digit() { fail scanner.error_at(at, "expected {expected}") }
+  (word, at)
+}
+
+// Reads a decimal or hexadecimal number, which `in_range` has to accept.
+fn parse_number<T>(edit scanner: Scanner, expected: Str, in_range: fn(Int) -> T?) -> T {
+  (word, at) = next_word(edit scanner)
+  parsed = if word.strip_prefix("0x") is some(digits) {
+    digits.parse_digits(16)
+  } else {
+    word.parse_digits(10)
+  }
+
+  number = parsed else fail scanner.error_at(at, "expected {expected}")
+  in_range(number) else fail scanner.error_at(at, "expected {expected}")
+}

@@ -1,0 +1,66 @@
+fn error_in(text: Str) -> Text {
+  _ = parse(text) catch e { return "{e.line}:{e.column}: {e.message}" }
+  "no error"
+}
+
+// The records start on line 2.
+fn error_in_records(text: Str) -> Text { error_in("bounds mantissa 8;\n{text}") }
+
+test "every part of the format" {
+  text = `
+    bounds mantissa 10 step 2;  # a comment
+    record Row { at: u16; }
+    record Grid align 0x40 ordered {
+      rows: Row[3][4] at 16 protected;
+      next: ptr protected at 0x100;
+    }
+    `
+  expect parse(text) == Declarations {
+    encoding: Encoding { mantissa: 10, step: 2 },
+    records: [
+      Record { name: "Row", fields: [Field { name: "at", element: :scalar(:u16) }] },
+      Record {
+        name: "Grid",
+        fields: [
+          Field {
+            name: "rows",
+            element: :record(0),
+            dimensions: [3, 4],
+            is_protected: true,
+            pin: 16,
+          },
+          Field { name: "next", element: :scalar(:ptr), is_protected: true, pin: 256 },
+        ],
+        align: 64,
+        is_ordered: true,
+      },
+    ],
+  }
+}
+
+test "mistakes in the encoding" {
+  expect error_in("") == `1:1: expected "bounds"`
+  expect error_in("bounds mantissa {each(1, 49)};") == "1:17: expected a mantissa of 2 to 48 bits"
+  expect error_in("bounds mantissa 8 step {each(0, 5)};") == "1:24: expected a step from 1 to 4"
+}
+
+test "mistakes in names" {
+  expect error_in_records(`record A {}`) == "2:8: A has no fields"
+  expect error_in_records(`record u8 { a: u8; }`) == "2:8: there's already a type named u8"
+  expect error_in_records(`record A { a: u8; } record A`) == "2:28: there's already a type named A"
+  expect error_in_records(`record A { a: u8; a: u8; }`) == "2:19: A already has a field named a"
+  expect error_in_records(`record A { a: A; }`)
+    == "2:15: no type named A is declared before this record"
+  expect error_in_records(`record A { a: u8;`) == `2:18: expected a field's name or "}"`
+}
+
+test "mistakes in numbers" {
+  count = each("0", "-1", "0x", "1k", "0x1000000000001", "99999999999999999999")
+  expect error_in_records("record A \{ a: u8[{count}]; }")
+    == "2:18: expected a count from 1 to 2^48"
+  expect error_in_records(`record A align 12 {`) == "2:16: expected a power of two up to 2^48"
+}
+
+test "a field has one pin" {
+  expect error_in_records(`record A { a: u8 at 1 at 2; }`).starts_with("2:23: expected")
+}
