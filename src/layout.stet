@@ -1,0 +1,67 @@
+// Gives fields their offsets. Every Layout comes from `place`, whoever chose the fields' order.
+import ./bounds { Alignment, Length, Offset }
+
+// All that matters about a field when it's placed. `field` is its position in the declaration.
+pub data Member {
+  field: Size,
+  size: Length,
+  align: Alignment,
+  pin: Offset? = none,
+  is_protected: Bool = false,
+}
+
+// A member, and the room that it's to be given.
+pub data Slot {
+  member: Member,
+  align: Alignment,    // The record is aligned to this, and so is the member unless it's pinned.
+  before: Offset = 0,  // This many bytes on each side are in the record, and in no field.
+  after: Offset = 0,
+} where align >= member.align
+
+pub fn Slot.bare(member: Member) -> Slot { Slot { member, align: member.align } }
+
+pub data Placed { member: Member, offset: Offset }
+
+pub fn Placed.end(self) -> Int { @offset + @member.size }
+
+pub type Layout {
+  pub readonly size: Length,  // This is also the stride of an array of the record.
+  pub readonly align: Alignment,
+  pub readonly places: List<Placed>,  // These are in order of offset.
+}
+
+pub type Misfit =
+  | too_large
+  | pin_misaligned(member: Member, pin: Offset)
+  | pin_too_early(member: Member, pin: Offset, earliest: Int)
+
+// Puts the slots one after another, each as early as it can go.
+pub fn place(slots: [Slot], least_align: Alignment) -> Layout fails Misfit {
+  require not slots.is_empty()
+
+  var places = List<Placed>(), align = least_align
+  places.reserve(slots.size)
+
+  // Two neighbors can share the padding between them, so the two ends are tracked apart.
+  var bytes_end: Offset = 0, padding_end: Offset = 0
+  for slot in slots {
+    offset = offset_for(slot, max(padding_end, bytes_end + slot.before))
+    padding_end = Offset.of(offset + slot.member.size + slot.after) else fail :too_large
+    bytes_end = offset + slot.member.size
+    align = max(align, slot.align)
+    places.push(Placed { member: slot.member, offset })
+  }
+
+  size = Length.of(align_up(padding_end, align)) else fail :too_large
+  Layout { size, align, places }
+}
+
+fn offset_for(slot: Slot, earliest: Size) -> Offset fails Misfit {
+  pin = slot.member.pin else return Offset.of(align_up(earliest, slot.align)) else fail :too_large
+  if pin & (slot.member.align - 1) != 0 { fail :pin_misaligned(slot.member, pin) }
+  if pin < earliest { fail :pin_too_early(slot.member, pin, earliest) }
+  pin
+}
+
+// This is `round_up` without a division.
+pub fn align_up(offset: Size, align: Alignment) -> Int { (offset + align - 1) & ~(align - 1) }
