@@ -1,4 +1,4 @@
-// padbounds [FILE]
+// padbounds [--check] [FILE]
 import cli
 import io
 import system
@@ -9,6 +9,7 @@ import ./report
 // Lays out records so that a pointer to a protected field can't reach its neighbors.
 data Options {
   file: cli.File?,  // the declarations, or standard input if it's left out
+  check: Bool,      // only list the exposures, and exit with 1 if there are any
 }
 
 Options is cli.Cli { file as "FILE" }
@@ -41,6 +42,12 @@ fn run(options: Options) -> u8 {
 
   declared = plan.as_declared(declarations) catch e {
     fail bad_input(report.refusal(declarations, e))
+  }
+
+  if options.check {
+    exposures = report.exposures(declarations, declared)
+    print(exposures)
+    return if exposures.is_empty() { 0 } else { 1 }
   }
 
   print(report.layouts(declarations, declared))

@@ -36,6 +36,18 @@ test "prints each record's layout" with scenarios {
   })
 }
 
+test "--check lists the exposures, and exits with 1 if there are any" with scenarios {
+  with_tool(() => {
+    expect run_command("--check packet") == printed(
+      "Packet.payload can reach 2 bytes of length, 1 byte of secret, 2 bytes past the record",
+      exit_code: 1,
+    )
+    expect run_on("--check", `record A align 2 { a: u32[1000] protected; }`)
+      == printed("A.a can reach 12 bytes before the record, 12 bytes past the record", exit_code: 1)
+    expect run_on("--check", `record A { a: u32[250] protected; }`) == CommandResult {}
+  })
+}
+
 test "input that can't be used exits with 2" with scenarios {
   with_tool(() => {
     expect run_command("x") == refused(2, "\"x\": no such file or folder")

@@ -1,8 +1,9 @@
 // Words the results for a person.
 import unicode
+import ./exposure { Exposure }
 import ./layout { Layout }
 import ./plan { Refusal }
-import ./records { Declarations, Field }
+import ./records { Declarations, Field, Record }
 
 pub fn layouts(declarations: Declarations, declared: [Layout]) -> Text {
   var text = ""
@@ -24,6 +25,28 @@ pub fn layouts(declarations: Declarations, declared: [Layout]) -> Text {
   }
 
   text
+}
+
+// Returns a line for each exposure, so it's empty if there are none.
+pub fn exposures(declarations: Declarations, declared: [Layout]) -> Text {
+  var text = ""
+  for at, record in declarations.records {
+    for found in exposure.find_all(declarations.encoding, declared[at]) {
+      text.add("{record.name}.{exposure_line(record, found)}\n")
+    }
+  }
+
+  text
+}
+
+fn exposure_line(record: Record, found: Exposure) -> Text {
+  victims = found.victims.map(victim => match victim {
+    :before_record(count) => "{bytes(count)} before the record"
+    :field(field, count) => "{bytes(count)} of {record.fields[field].name}"
+    :past_record(count) => "{bytes(count)} past the record"
+  })
+
+  "{record.fields[found.field].name} can reach {victims.join(", ")}"
 }
 
 pub fn refusal(declarations: Declarations, refused: Refusal) -> Text {

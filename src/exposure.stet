@@ -1,0 +1,59 @@
+// Finds the protected fields whose rounded bounds reach something else.
+import ./bounds { Encoding }
+import ./layout { Layout, Placed }
+
+// Offsets in a record. Bounds that leave the record can have a negative start.
+pub data Span { start: Int, end: Int }
+
+// Something that a pointer can reach, and how many of its bytes at worst. What lies outside a
+// record may be the next element of an array, or a field of another record.
+pub type Victim = before_record(Int) | field(Size, Int) | past_record(Int)
+
+pub data Exposure { field: Size, victims: List<Victim> }
+
+// Returns all that a pointer to the field can reach, over every address that the record may have.
+pub fn bounds_of(encoding: Encoding, layout: Layout, placed: Placed) -> Span {
+  reach = encoding.reach(placed.offset, placed.member.size, layout.align)
+  Span { start: placed.offset - reach.before, end: placed.end() + reach.after }
+}
+
+// Returns the exposures in order of offset.
+pub fn find_all(encoding: Encoding, layout: Layout) -> List<Exposure> {
+  var exposures = List<Exposure>()
+  for at, placed in layout.places {
+    if not is_exposed(encoding, layout, at) { continue }
+    victims = victims_of(layout, at, bounds_of(encoding, layout, placed))
+    exposures.push(Exposure { field: placed.member.field, victims })
+  }
+
+  exposures
+}
+
+// Bounds can't reach anything without passing over a next-door neighbor or an end of the record.
+fn is_exposed(encoding: Encoding, layout: Layout, at: Size) -> Bool {
+  require at < layout.places.size
+
+  places = layout.places[..]
+  if not places[at].member.is_protected { return false }
+  span = bounds_of(encoding, layout, places[at])
+  room_start = if at == 0 { 0 } else { places[at - 1].end() }
+  room_end: Int = if at + 1 == places.size { layout.size } else { places[at + 1].offset }
+  span.start < room_start or span.end > room_end
+}
+
+fn victims_of(layout: Layout, at: Size, span: Span) -> List<Victim> {
+  var victims = List<Victim>()
+  if span.start < 0 { victims.push(:before_record(-span.start)) }
+
+  first = layout.places.partition_point(other => other.end() <= span.start)
+  for other_at in first..layout.places.size {
+    other = layout.places[other_at]
+    if other.offset >= span.end { break }
+    if other_at == at { continue }
+    reached = min(other.end(), span.end) - max(other.offset, span.start)
+    victims.push(:field(other.member.field, reached))
+  }
+
+  if span.end > layout.size { victims.push(:past_record(span.end - layout.size)) }
+  victims
+}
