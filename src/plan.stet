@@ -2,6 +2,7 @@
 import ./bounds { Length }
 import ./layout { Layout, Member, Misfit, Slot }
 import ./records { Declarations, Record }
+import ./repair { Job }
 
 // `record` is a position in the file.
 pub data Refusal { record: Size, misfit: Misfit }
@@ -14,6 +15,23 @@ pub fn as_declared(declarations: Declarations) -> List<Layout> fails Refusal {
       members_of(record, layouts).map(member => Slot.bare(member)),
       record.align,
     ) catch misfit {
+      fail Refusal { record: at, misfit }
+    }
+
+    layouts.push(laid_out)
+  }
+
+  layouts
+}
+
+// Lays the records out so that none exposes anything. `declared` is from `as_declared`.
+pub fn repaired(declarations: Declarations, declared: [Layout]) -> List<Layout> fails Refusal {
+  var layouts = List<Layout>()
+  for at, record in declarations.records {
+    laid_out = {
+      members = members_of(record, layouts)
+      Job { encoding: declarations.encoding, record, declared: declared[at], members }.repair()
+    } catch misfit {
       fail Refusal { record: at, misfit }
     }
 

@@ -1,4 +1,7 @@
+import ./audit
+import ./exposure
 import ./parser
+import ./samples
 
 fn declare(records: Str) -> Declarations { parser.parse("bounds mantissa 8; {records}") }
 
@@ -13,5 +16,38 @@ test "an array that's too large is refused, even if its size overflows" {
   expect as_declared(declare("record A \{ x: u16{counts}; }")) fails Refusal {
     record: 0,
     misfit: :too_large,
+  }
+}
+
+test "a repair breaks no rule, in any element at any address" {
+  var repairs = 0
+  for seed in 0..2000 {
+    file = samples.declarations(u64(seed), has_pins: seed % 2 == 0)
+    layouts = repaired(file, as_declared(file)) catch _ {
+      expect seed % 2 == 0  // Only pins can stand in the way.
+      continue
+    }
+
+    repairs += 1
+    for at in 0..layouts.size {
+      expect audit.fault(file, layouts, at) == none
+      expect not audit.exposes(file, layouts, at)
+    }
+  }
+
+  expect repairs > 1400
+}
+
+test "exposures are found just when the audit finds them, and nothing else is repaired" {
+  for seed in 0..2000 {
+    file = samples.declarations(u64(seed), has_pins: true)
+    declared = as_declared(file)
+    records = List.filled_by(declared.size, at => Size(at))
+    expect records.all(at => audit.fault(file, declared, at) is none)
+
+    is_safe = records.all(at => not audit.exposes(file, declared, at))
+    expect is_safe
+      == declared.all(laid_out => exposure.find_all(file.encoding, laid_out).is_empty())
+    if is_safe { expect repaired(file, declared) == declared }
   }
 }

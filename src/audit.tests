@@ -1,0 +1,98 @@
+// Judges layouts by the rules in NOTES.md, the slow way. It takes only offsets, strides and
+// alignments from the program, and tries each array element at each address on the model machine.
+import ./layout { Layout }
+import ./machine
+import ./records { Declarations, Field }
+
+// One occurrence of a field, at an offset from the outermost record.
+data Part { start: Int, end: Int, is_protected: Bool }
+
+fn element_count(field: Field) -> Int {
+  var count = 1
+  for dimension in field.dimensions { count *= dimension }
+  count
+}
+
+// Returns the field's size and alignment.
+fn shape_of(field: Field, layouts: [Layout]) -> (Int, Int) {
+  match field.element {
+    :scalar(scalar) => (scalar.size * element_count(field), scalar.size)
+    :record(inner) => (layouts[inner].size * element_count(field), layouts[inner].align)
+  }
+}
+
+fn parts_of(file: Declarations, layouts: [Layout], record: Size, base: Int) -> List<Part> {
+  var parts = List<Part>()
+  for placed in layouts[record].places {
+    field = file.records[record].fields[placed.member.field]
+    start = base + placed.offset
+    end = start + shape_of(field, layouts).0
+    parts.push(Part { start, end, is_protected: field.is_protected })
+
+    if field.element is :record(inner) {
+      for index in 0..element_count(field) {
+        parts.append(parts_of(file, layouts, inner, start + index * layouts[inner].size))
+      }
+    }
+  }
+
+  parts
+}
+
+// Returns the lowest and highest offsets of a pointer's bounds, over all of the record's addresses.
+pub fn widest_bounds(file: Declarations, align: Int, start: Int, end: Int) -> (Int, Int) {
+  (mantissa, step) = (file.encoding.mantissa, file.encoding.step)
+  var lowest = start, highest = end
+  for base in 0..machine.period(mantissa, step, end - start) by align {
+    (low, high) = machine.rounded(mantissa, step, base + start, end - start)
+    lowest = min(lowest, low - base)
+    highest = max(highest, high - base)
+  }
+
+  (lowest, highest)
+}
+
+// Whether any protected field, however deep in the record, reaches another or leaves the record.
+// The padding inside a field of record type counts as bytes of that field.
+pub fn exposes(file: Declarations, layouts: [Layout], record: Size) -> Bool {
+  parts = parts_of(file, layouts, record, 0)
+  for part in parts {
+    if not part.is_protected { continue }
+    (low, high) = widest_bounds(file, layouts[record].align, part.start, part.end)
+    if low < 0 or high > layouts[record].size { return true }
+    for other in parts {
+      is_inside = part.start <= other.start and other.end <= part.end
+      is_around = other.start <= part.start and part.end <= other.end
+      if not is_inside and not is_around and other.start < high and low < other.end { return true }
+    }
+  }
+
+  false
+}
+
+// Names the first rule that the record's layout breaks, other than that of exposure.
+pub fn fault(file: Declarations, layouts: [Layout], at: Size) -> Text? {
+  (record, laid_out) = (file.records[at], layouts[at])
+  order = laid_out.places.map(placed => placed.member.field)
+  declared_order = List.filled_by(record.fields.size, field => Size(field))
+  if order.sorted() != declared_order { return "a field is lost or repeated" }
+  if record.is_ordered and order != declared_order { return "an ordered record was reordered" }
+  if laid_out.align % record.align != 0 { return "the declared alignment is lost" }
+  if laid_out.size % laid_out.align != 0 { return "the stride isn't aligned" }
+
+  var end = 0
+  for placed in laid_out.places {
+    field = record.fields[placed.member.field]
+    (size, align) = shape_of(field, layouts)
+    if placed.member.size != size { return "{field.name} has the wrong size" }
+    if field.pin is some(pin) and placed.offset != pin { return "{field.name} left its pin" }
+    if placed.offset % align != 0 or laid_out.align % align != 0 {
+      return "{field.name} is misaligned"
+    }
+
+    if placed.offset < end { return "{field.name} overlaps another field" }
+    end = placed.offset + size
+  }
+
+  if end > laid_out.size { "a field is outside the record" } else { none }
+}

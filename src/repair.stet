@@ -1,0 +1,32 @@
+// Lays out one record so that it exposes nothing.
+import ./bounds { Encoding }
+import ./exposure
+import ./layout { Layout, Member, Misfit, Slot }
+import ./records { Record }
+
+// One record to repair.
+pub data Job {
+  encoding: Encoding,
+  record: read Record,
+  declared: read Layout,
+  members: List<Member>,  // In the order declared, with the repaired sizes of any inner records.
+}
+
+pub fn Job.repair(self) -> Layout fails Misfit {
+  is_as_declared = @declared.places.all(placed => placed.member == @members[placed.member.field])
+  if is_as_declared and exposure.find_all(@encoding, @declared).is_empty() { return @declared }
+
+  repaired = layout.place(@members.map(member => @slot_for(member)), @record.align)
+  if not exposure.find_all(@encoding, repaired).is_empty() { panic("a repair left an exposure") }
+  repaired
+}
+
+// A protected field is aligned to its granule, and padded to the end of its last one. A pinned
+// field can't be aligned, so only its record is, and it's padded in front too.
+fn Job.slot_for(self, member: Member) -> Slot {
+  if not member.is_protected { return Slot.bare(member) }
+  offset = member.pin else 0
+  align = max(member.align, @encoding.granule_at(offset, member.size))
+  reach = @encoding.reach(offset, member.size, align)
+  Slot { member, align, before: reach.before, after: reach.after }
+}

@@ -1,0 +1,59 @@
+import ./parser
+import ./plan
+
+// Describes the last record's repair, as in "a@0 b@4 size 8 align 4".
+fn repaired(records: Str) -> Text {
+  declarations = parser.parse("bounds mantissa 8; {records}")
+  last = declarations.records.size - 1
+  outcome = plan.repaired(declarations, plan.as_declared(declarations))[last]
+  fields = declarations.records[last].fields
+  places = outcome.places.map(placed => "{fields[placed.member.field].name}@{placed.offset}")
+  "{places.join(" ")} size {outcome.size} align {outcome.align}"
+}
+
+test "a protected field is aligned and padded to its granule" {
+  expect repaired(`record A ordered { a: u8; big: u8[1001] protected; b: u8; }`)
+    == "a@0 big@4 b@1008 size 1012 align 4"
+}
+
+test "padding can bring a field to the next granule" {
+  expect repaired(`record A { big: u8[1021] protected; b: u8; }`)
+    == "big@0 b@1024 size 1032 align 8"
+}
+
+test "a field of an exact length needs only alignment" {
+  expect repaired(`record A { big: u8[1000] protected; b: u8[4]; }`)
+    == "big@0 b@1000 size 1004 align 4"
+}
+
+test "a record that exposes nothing isn't changed, even if it's wasteful" {
+  expect repaired(`record A { a: u8; big: u64[125] protected; b: u8; }`)
+    == "a@0 big@8 b@1008 size 1016 align 8"
+  expect repaired(`record A { a: u8; big: u8[1001] protected at 4; b: u8 at 1008; }`)
+    == "a@0 big@4 b@1008 size 1009 align 1"
+}
+
+test "a pinned field stays off its granule, and is padded on both sides" {
+  expect repaired(`record A { a: u8; big: u8[1020] protected at 9; b: u8; }`)
+    == "a@0 big@9 b@1032 size 1040 align 8"
+}
+
+test "an inner record's repair changes its stride, and the array's own granule" {
+  records = `
+    record A { big: u8[1001] protected; }
+    record B ordered { x: u8; all: A[261] protected; y: u8; }
+    `
+  expect repaired(records) == "x@0 all@2048 y@264192 size 266240 align 2048"
+}
+
+test "pins that leave no room are refused" {
+  expect repaired(`record A { big: u8[1001] protected at 0; b: u8 at 1003; }`) fails plan.Refusal {
+    record: 0,
+    misfit: :pin_too_early(_, 1003, 1004),
+  }
+
+  expect repaired(`record A { big: u8[0xffffffffffff] protected; b: u8; }`) fails plan.Refusal {
+    record: 0,
+    misfit: :too_large,
+  }
+}

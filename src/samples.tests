@@ -1,0 +1,44 @@
+// Makes small files of declarations, with tiny mantissas so that most arrays are rounded.
+import random
+import ./bounds { Encoding }
+import ./plan
+import ./records { Declarations, Field, Record, Scalar }
+
+// Every result can be laid out as declared.
+pub fn declarations(seed: u64, has_pins: Bool) -> Declarations {
+  var rng = random.new(seed)
+  encoding = Encoding { mantissa: 2 + rng.below(4), step: 1 + rng.below(3) }
+  var made = Declarations { encoding, records: [] }
+  for at in 0..1 + rng.below(3) {
+    align = if rng.below(5) == 0 { 1 << rng.below(6) } else { 1 }
+    made.records.push(Record { name: "R{at}", fields: [], align, is_ordered: rng.below(4) == 0 })
+    for number in 0..1 + rng.below(6) {
+      made.records[at].fields.push(field("f{number}", at, edit rng))
+      if has_pins and rng.below(4) == 0 { pin_last_field(edit made, edit rng) }
+    }
+  }
+
+  made
+}
+
+fn field(name: Str, record_count: Size, edit rng: random.Rng) -> Field {
+  is_protected = rng.below(2) == 0
+  if record_count > 0 and rng.below(3) == 0 {
+    dimensions = List.filled_by(rng.below(3), _ => bounds.Length(1 + rng.below(2)))
+    return Field { name, element: :record(rng.below(record_count)), dimensions, is_protected }
+  }
+
+  scalar = [Scalar.u8, Scalar.u8, Scalar.u8, Scalar.u16, Scalar.u32, Scalar.u64][rng.below(6)]
+  dimensions = List.filled_by(rng.below(2), _ => bounds.Length(1 + rng.below(70)))
+  Field { name, element: :scalar(scalar), dimensions, is_protected }
+}
+
+// Pins it where it falls, or somewhat later.
+fn pin_last_field(edit made: Declarations, edit rng: random.Rng) {
+  layouts = plan.as_declared(made) catch _ { panic("a sample is valid") }
+  record = made.records.size - 1
+  last = made.records[record].fields.size - 1
+  placed = layouts[record].places[last]
+  made.records[record].fields[last].pin =
+    placed.offset + placed.member.align * rng.below(2) * rng.below(40)
+}
