@@ -15,6 +15,7 @@ data Options {
 Options is cli.Cli { file as "FILE" }
 
 table Trouble | exit_code: u8 {
+  no_repair   | 1
   bad_input   | 2
   lost_output | 3
 }
@@ -50,7 +51,12 @@ fn run(options: Options) -> u8 {
     return if exposures.is_empty() { 0 } else { 1 }
   }
 
-  print(report.layouts(declarations, declared))
+  repaired = plan.repaired(declarations, declared) catch e {
+    message = "found no repair: {report.refusal(declarations, e)}"
+    fail Failure { trouble: :no_repair, message }
+  }
+
+  print(report.repairs(declarations, declared, repaired))
   0
 }
 

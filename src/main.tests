@@ -22,17 +22,64 @@ fn refused(exit_code: u8, message: Str) -> CommandResult {
   CommandResult { exit_code, stderr: "padbounds: {message}\n" }
 }
 
-test "prints each record's layout" with scenarios {
+test "prints each record's exposures and its repaired layout" with scenarios {
   expected = `
-    Packet: 1004 bytes aligned to 2
-    offset  size  field    type
-         0     2  length   u16
-         2  1001  payload  u8[1001]
-      1003     1  secret   u8
+    record Packet
+    declared: 1004 bytes aligned to 2
+    exposure: payload can reach 2 bytes of length, 1 byte of secret, 2 bytes past the record
+    repaired: 1012 bytes aligned to 4 (+8)
+    offset   was  size  field      type      bounds   notes
+         0     0     2  length     u16
+         2           2  (padding)
+         4     2  1001  payload    u8[1001]  4..1008
+      1005           3  (padding)
+      1008  1003     1  secret     u8
+      1009           3  (padding)
     `
   with_tool(() => {
     expect run_command("packet") == printed(expected)
     expect run_command("", input: packet) == printed(expected)
+  })
+}
+
+test "shows strides, pins and exact bounds" with scenarios {
+  records = `
+    record Id { key: u8[16] protected; }
+    record Row { cells: u8[301] protected; }
+    record Sheet { ids: Id[2] at 0; rows: Row[2]; }
+    `
+  expected = `
+    record Id
+    declared: 16 bytes aligned to 1
+    repaired: no change
+    offset  was  size  field  type    bounds  notes
+         0    0    16  key    u8[16]  exact
+
+    record Row
+    declared: 301 bytes aligned to 1
+    exposure: cells can reach 1 byte before the record, 1 byte past the record
+    repaired: 302 bytes aligned to 2 (+1)
+    offset  was  size  field      type     bounds  notes
+         0    0   301  cells      u8[301]  0..302
+       301          1  (padding)
+
+    record Sheet
+    declared: 634 bytes aligned to 1
+    repaired: 636 bytes aligned to 2 (+2)
+    offset  was  size  field  type    bounds  notes
+         0    0    32  ids    Id[2]           pinned, stride 16
+        32   32   604  rows   Row[2]          stride 302 (was 301)
+    `
+  with_tool(() => { expect run_on("", records) == printed(expected) })
+}
+
+test "a record that can't be repaired exits with 1, and prints no layout" with scenarios {
+  with_tool(() => {
+    expect run_on("", `record A { a: u8; } record B { a: u8[1001] protected at 0; b: u8 at 1001; }`)
+      == refused(
+        1,
+        "found no repair: B.b is pinned at 1001, but there's no room for it before 1004",
+      )
   })
 }
 

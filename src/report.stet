@@ -1,30 +1,77 @@
 // Words the results for a person.
 import unicode
+import ./bounds { Encoding }
 import ./exposure { Exposure }
-import ./layout { Layout }
+import ./layout { Layout, Placed }
 import ./plan { Refusal }
 import ./records { Declarations, Field, Record }
 
-pub fn layouts(declarations: Declarations, declared: [Layout]) -> Text {
+pub fn repairs(declarations: Declarations, declared: [Layout], repaired: [Layout]) -> Text {
   var text = ""
   for at, record in declarations.records {
     if at > 0 { text.add("\n") }
-    text.add("{record.name}: {shape(declared[at])}\n")
-    var rows: List<List<Text>> = [["offset", "size", "field", "type"]]
-    for placed in declared[at].places {
-      field = record.fields[placed.member.field]
-      rows.push([
-        "{placed.offset}",
-        "{placed.member.size}",
-        field.name,
-        type_of(field, declarations),
-      ])
-    }
-
-    text.add(unicode.format_table(rows, [:right, :right]))
+    text.add(summary(declarations.encoding, record, declared[at], repaired[at]))
+    text.add(field_table(declarations, at, declared, repaired))
   }
 
   text
+}
+
+fn summary(encoding: Encoding, record: Record, declared: Layout, repaired: Layout) -> Text {
+  var text = "record {record.name}\ndeclared: {shape(declared)}\n"
+  for found in exposure.find_all(encoding, declared) {
+    text.add("exposure: {exposure_line(record, found)}\n")
+  }
+
+  if repaired == declared { return text + "repaired: no change\n" }
+  text + "repaired: {shape(repaired)} ({signed(repaired.size - declared.size)})\n"
+}
+
+fn field_table(
+  declarations: Declarations,
+  at: Size,
+  declared: [Layout],
+  repaired: [Layout],
+) -> Text {
+  var rows: List<List<Text>> = [["offset", "was", "size", "field", "type", "bounds", "notes"]]
+  var end = 0
+  for placed in repaired[at].places {
+    if placed.offset > end { rows.push(padding_row(end, placed.offset)) }
+    end = placed.end()
+
+    field = declarations.records[at].fields[placed.member.field]
+    rows.push([
+      "{placed.offset}",
+      "{declared[at].places[placed.member.field].offset}",
+      "{placed.member.size}",
+      field.name,
+      type_of(field, declarations),
+      bounds_cell(declarations.encoding, repaired[at], placed),
+      notes_cell(field, declared, repaired),
+    ])
+  }
+
+  if repaired[at].size > end { rows.push(padding_row(end, repaired[at].size)) }
+  unicode.format_table(rows, [:right, :right, :right])
+}
+
+fn padding_row(start: Int, end: Int) -> List<Text> { ["{start}", "", "{end - start}", "(padding)"] }
+
+fn bounds_cell(encoding: Encoding, layout: Layout, placed: Placed) -> Text {
+  if not placed.member.is_protected { return "" }
+  span = exposure.bounds_of(encoding, layout, placed)
+  if span.end - span.start == placed.member.size { "exact" } else { "{span.start}..{span.end}" }
+}
+
+fn notes_cell(field: Field, declared: [Layout], repaired: [Layout]) -> Text {
+  var notes = List<Text>()
+  if field.pin is not none { notes.push("pinned") }
+  if field.element is :record(inner) and not field.dimensions.is_empty() {
+    (was, stride) = (declared[inner].size, repaired[inner].size)
+    notes.push(if stride == was { "stride {stride}" } else { "stride {stride} (was {was})" })
+  }
+
+  notes.join(", ")
 }
 
 // Returns a line for each exposure, so it's empty if there are none.
@@ -63,6 +110,10 @@ pub fn refusal(declarations: Declarations, refused: Refusal) -> Text {
 }
 
 fn shape(layout: Layout) -> Text { "{bytes(layout.size)} aligned to {layout.align}" }
+
+fn signed(count: Int) -> Text {
+  if count < 0 { "{count}" } else { "+{count}" }
+}
 
 fn bytes(count: Int) -> Text {
   if count == 1 { "1 byte" } else { "{count} bytes" }
