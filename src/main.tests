@@ -27,14 +27,13 @@ test "prints each record's exposures and its repaired layout" with scenarios {
     record Packet
     declared: 1004 bytes aligned to 2
     exposure: payload can reach 2 bytes of length, 1 byte of secret, 2 bytes past the record
-    repaired: 1012 bytes aligned to 4 (+8)
+    repaired: 1008 bytes aligned to 4 (+4)
     offset   was  size  field      type      bounds   notes
-         0     0     2  length     u16
-         2           2  (padding)
-         4     2  1001  payload    u8[1001]  4..1008
-      1005           3  (padding)
-      1008  1003     1  secret     u8
-      1009           3  (padding)
+         0     2  1001  payload    u8[1001]  0..1004
+      1001           3  (padding)
+      1004     0     2  length     u16
+      1006  1003     1  secret     u8
+      1007           1  (padding)
     `
   with_tool(() => {
     expect run_command("packet") == printed(expected)

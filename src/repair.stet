@@ -2,6 +2,7 @@
 import ./bounds { Encoding }
 import ./exposure
 import ./layout { Layout, Member, Misfit, Slot }
+import ./packing
 import ./records { Record }
 
 // One record to repair.
@@ -16,9 +17,22 @@ pub fn Job.repair(self) -> Layout fails Misfit {
   is_as_declared = @declared.places.all(placed => placed.member == @members[placed.member.field])
   if is_as_declared and exposure.find_all(@encoding, @declared).is_empty() { return @declared }
 
-  repaired = layout.place(@members.map(member => @slot_for(member)), @record.align)
+  repaired = @arrange(@members.map(member => @slot_for(member)))
   if not exposure.find_all(@encoding, repaired).is_empty() { panic("a repair left an exposure") }
   repaired
+}
+
+// Keeps the declared order, unless that makes the record grow and another order is smaller.
+fn Job.arrange(self, slots: [Slot]) -> Layout fails Misfit {
+  if @record.is_ordered { return layout.place(slots, @record.align) }
+  in_order = layout.place(slots, @record.align) catch _ { return @reordered(slots) }
+  if in_order.size <= @declared.size { return in_order }
+  reordered = @reordered(slots) catch _ { return in_order }
+  if reordered.size < in_order.size { reordered } else { in_order }
+}
+
+fn Job.reordered(self, slots: [Slot]) -> Layout fails Misfit {
+  layout.place(packing.reorder(slots), @record.align)
 }
 
 // A protected field is aligned to its granule, and padded to the end of its last one. A pinned

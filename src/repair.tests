@@ -33,9 +33,31 @@ test "a record that exposes nothing isn't changed, even if it's wasteful" {
     == "a@0 big@4 b@1008 size 1009 align 1"
 }
 
+test "fields are reordered if that makes a smaller record" {
+  expect repaired(`record A { a: u8; big: u8[1001] protected; b: u8; }`)
+    == "big@0 a@1004 b@1005 size 1008 align 4"
+}
+
+test "the order is kept if the record doesn't grow, or if no other is smaller" {
+  expect repaired(`record A { a: u8; big: u8[1001] protected; b: u64; c: u8; }`)
+    == "a@0 big@4 b@1008 c@1016 size 1024 align 8"
+  expect repaired(`record A { a: u8[4]; big: u8[1001] protected; }`)
+    == "a@0 big@4 size 1008 align 4"
+}
+
+test "a field that no longer fits before a pin moves past it, unless the record is ordered" {
+  fields = `{ big: u8[1001] protected; a: u8; b: u8 at 1004; }`
+  expect repaired("record A {fields}") == "big@0 b@1004 a@1005 size 1008 align 4"
+  expect repaired("record A ordered {fields}") fails plan.Refusal {
+    record: 0,
+    misfit: :pin_too_early(_, 1004, 1005),
+  }
+}
+
 test "a pinned field stays off its granule, and is padded on both sides" {
-  expect repaired(`record A { a: u8; big: u8[1020] protected at 9; b: u8; }`)
-    == "a@0 big@9 b@1032 size 1040 align 8"
+  fields = `{ a: u8; big: u8[1020] protected at 9; b: u8; }`
+  expect repaired("record A ordered {fields}") == "a@0 big@9 b@1032 size 1040 align 8"
+  expect repaired("record A {fields}") == "a@0 b@1 big@9 size 1032 align 8"
 }
 
 test "an inner record's repair changes its stride, and the array's own granule" {
