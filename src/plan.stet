@@ -1,5 +1,5 @@
 // Lays out all of a file's records, each after the ones that it holds.
-import ./bounds { Length }
+import ./bounds { Alignment, Length, address_space }
 import ./layout { Layout, Member, Misfit, Slot }
 import ./records { Declarations, Record }
 import ./repair { Job }
@@ -26,11 +26,19 @@ pub fn as_declared(declarations: Declarations) -> List<Layout> fails Refusal {
 
 // Lays the records out so that none exposes anything. `declared` is from `as_declared`.
 pub fn repaired(declarations: Declarations, declared: [Layout]) -> List<Layout> fails Refusal {
+  limits = alignment_limits(declarations.records)
   var layouts = List<Layout>()
   for at, record in declarations.records {
     laid_out = {
-      members = members_of(record, layouts)
-      Job { encoding: declarations.encoding, record, declared: declared[at], members }.repair()
+      job = Job {
+        encoding: declarations.encoding,
+        record,
+        declared: declared[at],
+        members: members_of(record, layouts),
+        most_align: limits[at],
+      }
+
+      job.repair()
     } catch misfit {
       fail Refusal { record: at, misfit }
     }
@@ -39,6 +47,23 @@ pub fn repaired(declarations: Declarations, declared: [Layout]) -> List<Layout> 
   }
 
   layouts
+}
+
+// Returns the most that each record can be aligned to. A record that's pinned at 12 in another can
+// only be aligned to 4, and so can any record inside it.
+pub fn alignment_limits(records: [Record]) -> List<Alignment> {
+  var limits = List.filled(records.size, Alignment(address_space))
+  for at, record in reverse records {
+    for field in record.fields {
+      :record(inner) = field.element else continue
+      limits[inner] = min(limits[inner], limits[at])
+      if field.pin is some(pin) and pin > 0 {
+        limits[inner] = min(limits[inner], 1 << pin.trailing_zeros())
+      }
+    }
+  }
+
+  limits
 }
 
 // Returns the record's fields in the order declared, given the layouts of the records before it.

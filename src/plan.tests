@@ -23,7 +23,8 @@ test "a repair breaks no rule, in any element at any address" {
   var repairs = 0
   for seed in 0..2000 {
     file = samples.declarations(u64(seed), has_pins: seed % 2 == 0)
-    layouts = repaired(file, as_declared(file)) catch _ {
+    layouts = repaired(file, as_declared(file)) catch refusal {
+      expect refusal.misfit is :pin_too_early(_, _, _)
       expect seed % 2 == 0  // Only pins can stand in the way.
       continue
     }

@@ -1,5 +1,5 @@
 // Lays out one record so that it exposes nothing.
-import ./bounds { Encoding }
+import ./bounds { Alignment, Encoding }
 import ./exposure
 import ./layout { Layout, Member, Misfit, Slot }
 import ./packing
@@ -11,6 +11,7 @@ pub data Job {
   record: read Record,
   declared: read Layout,
   members: List<Member>,  // In the order declared, with the repaired sizes of any inner records.
+  most_align: Alignment,  // Any more would break a pin in a record that holds this one.
 }
 
 pub fn Job.repair(self) -> Layout fails Misfit {
@@ -36,11 +37,12 @@ fn Job.reordered(self, slots: [Slot]) -> Layout fails Misfit {
 }
 
 // A protected field is aligned to its granule, and padded to the end of its last one. A pinned
-// field can't be aligned, so only its record is, and it's padded in front too.
+// field can't be aligned, so only its record is, and it's padded in front too. If the record
+// can't be aligned that far, there's padding for wherever the granules may fall.
 fn Job.slot_for(self, member: Member) -> Slot {
   if not member.is_protected { return Slot.bare(member) }
   offset = member.pin else 0
-  align = max(member.align, @encoding.granule_at(offset, member.size))
+  align = max(member.align, min(@encoding.granule_at(offset, member.size), @most_align))
   reach = @encoding.reach(offset, member.size, align)
   Slot { member, align, before: reach.before, after: reach.after }
 }

@@ -68,6 +68,14 @@ test "an inner record's repair changes its stride, and the array's own granule" 
   expect repaired(records) == "x@0 all@2048 y@264192 size 266240 align 2048"
 }
 
+test "a record that's pinned off its granule is padded in place of being aligned" {
+  inner = `record A { big: u8[2000] protected; }`
+  expect repaired(inner) == "big@0 size 2000 align 8"
+  expect repaired(inner + `record B { x: u16; a: A at 2; }`) == "x@0 a@2 size 2014 align 2"
+  expect repaired(inner + `record B { a: A[2]; } record C { b: B at 12; }`)
+    == "b@12 size 4028 align 4"
+}
+
 test "pins that leave no room are refused" {
   expect repaired(`record A { big: u8[1001] protected at 0; b: u8 at 1003; }`) fails plan.Refusal {
     record: 0,
