@@ -51,12 +51,12 @@ fn run(options: Options) -> u8 {
     return if exposures.is_empty() { 0 } else { 1 }
   }
 
-  repaired = plan.repaired(declarations, declared) catch e {
+  repairs = plan.repaired(declarations, declared) catch e {
     message = "found no repair: {report.refusal(declarations, e)}"
     fail Failure { trouble: :no_repair, message }
   }
 
-  print(report.repairs(declarations, declared, repaired))
+  print(report.repairs(declarations, declared, repairs.layouts))
   0
 }
 

@@ -1,8 +1,12 @@
 // Lays out all of a file's records, each after the ones that it holds.
 import ./bounds { Alignment, Length, address_space }
+import ./cost { Cost }
 import ./layout { Layout, Member, Misfit, Slot }
 import ./records { Declarations, Record }
 import ./repair { Job }
+
+// Each list has an item for each record.
+pub data Repairs { layouts: List<Layout>, costs: List<List<Cost>> }
 
 // `record` is a position in the file.
 pub data Refusal { record: Size, misfit: Misfit }
@@ -25,33 +29,30 @@ pub fn as_declared(declarations: Declarations) -> List<Layout> fails Refusal {
 }
 
 // Lays the records out so that none exposes anything. `declared` is from `as_declared`.
-pub fn repaired(declarations: Declarations, declared: [Layout]) -> List<Layout> fails Refusal {
+pub fn repaired(declarations: Declarations, declared: [Layout]) -> Repairs fails Refusal {
   limits = alignment_limits(declarations.records)
-  var layouts = List<Layout>()
+  var layouts = List<Layout>(), costs = List<List<Cost>>()
   for at, record in declarations.records {
-    laid_out = {
-      job = Job {
-        encoding: declarations.encoding,
-        record,
-        declared: declared[at],
-        members: members_of(record, layouts),
-        most_align: limits[at],
-      }
-
-      job.repair()
-    } catch misfit {
-      fail Refusal { record: at, misfit }
+    members = members_of(record, layouts) catch misfit { fail Refusal { record: at, misfit } }
+    job = Job {
+      encoding: declarations.encoding,
+      record,
+      declared: declared[at],
+      members,
+      most_align: limits[at],
     }
 
+    laid_out = job.repair() catch misfit { fail Refusal { record: at, misfit } }
+    costs.push(cost.share_out(job, laid_out))
     layouts.push(laid_out)
   }
 
-  layouts
+  Repairs { layouts, costs }
 }
 
 // Returns the most that each record can be aligned to. A record that's pinned at 12 in another can
 // only be aligned to 4, and so can any record inside it.
-pub fn alignment_limits(records: [Record]) -> List<Alignment> {
+fn alignment_limits(records: [Record]) -> List<Alignment> {
   var limits = List.filled(records.size, Alignment(address_space))
   for at, record in reverse records {
     for field in record.fields {

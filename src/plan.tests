@@ -23,7 +23,7 @@ test "a repair breaks no rule, in any element at any address" {
   var repairs = 0
   for seed in 0..2000 {
     file = samples.declarations(u64(seed), has_pins: seed % 2 == 0)
-    layouts = repaired(file, as_declared(file)) catch refusal {
+    layouts = repaired(file, as_declared(file)).layouts catch refusal {
       expect refusal.misfit is :pin_too_early(_, _, _)
       expect seed % 2 == 0  // Only pins can stand in the way.
       continue
@@ -49,6 +49,6 @@ test "exposures are found just when the audit finds them, and nothing else is re
     is_safe = records.all(at => not audit.exposes(file, declared, at))
     expect is_safe
       == declared.all(laid_out => exposure.find_all(file.encoding, laid_out).is_empty())
-    if is_safe { expect repaired(file, declared) == declared }
+    if is_safe { expect repaired(file, declared).layouts == declared }
   }
 }

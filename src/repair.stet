@@ -24,7 +24,7 @@ pub fn Job.repair(self) -> Layout fails Misfit {
 }
 
 // Keeps the declared order, unless that makes the record grow and another order is smaller.
-fn Job.arrange(self, slots: [Slot]) -> Layout fails Misfit {
+pub fn Job.arrange(self, slots: [Slot]) -> Layout fails Misfit {
   if @record.is_ordered { return layout.place(slots, @record.align) }
   in_order = layout.place(slots, @record.align) catch _ { return @reordered(slots) }
   if in_order.size <= @declared.size { return in_order }
@@ -39,7 +39,7 @@ fn Job.reordered(self, slots: [Slot]) -> Layout fails Misfit {
 // A protected field is aligned to its granule, and padded to the end of its last one. A pinned
 // field can't be aligned, so only its record is, and it's padded in front too. If the record
 // can't be aligned that far, there's padding for wherever the granules may fall.
-fn Job.slot_for(self, member: Member) -> Slot {
+pub fn Job.slot_for(self, member: Member) -> Slot {
   if not member.is_protected { return Slot.bare(member) }
   offset = member.pin else 0
   align = max(member.align, min(@encoding.granule_at(offset, member.size), @most_align))

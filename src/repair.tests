@@ -5,7 +5,7 @@ import ./plan
 fn repaired(records: Str) -> Text {
   declarations = parser.parse("bounds mantissa 8; {records}")
   last = declarations.records.size - 1
-  outcome = plan.repaired(declarations, plan.as_declared(declarations))[last]
+  outcome = plan.repaired(declarations, plan.as_declared(declarations)).layouts[last]
   fields = declarations.records[last].fields
   places = outcome.places.map(placed => "{fields[placed.member.field].name}@{placed.offset}")
   "{places.join(" ")} size {outcome.size} align {outcome.align}"

@@ -1,0 +1,68 @@
+import ./audit
+import ./parser
+import ./plan
+import ./records { Declarations }
+import ./samples
+
+// Returns the last record's costs, as pairs of own and inner.
+fn costs_in(text: Str) -> List<(Int, Int)> {
+  file = parser.parse("bounds mantissa 8; {text}")
+  costs = plan.repaired(file, plan.as_declared(file)).costs
+  costs[costs.size - 1].map(cost => (Int(cost.own), Int(cost.inner)))
+}
+
+test "each exposed field pays for what it adds" {
+  expect costs_in(`record A { a: u8[1001] protected; b: u8[2003] protected; c: u8[4]; }`)
+    == [(4, 0), (4, 0), (0, 0)]  // It grows from 3008 to 3012, and then to 2008 + 1004 + 4.
+}
+
+test "a repair that fits in padding that was there anyway is free" {
+  expect costs_in(`record A { a: u8; big: u8[1001] protected; b: u64; }`)
+    == [(0, 0), (0, 0), (0, 0)]
+}
+
+test "an exact field isn't charged when another's repair shifts it" {
+  fields = `a: u8; big: u8[1001] protected; b: u8[6]; exact: u64[250] protected;`
+  expect costs_in("record A ordered \{ {fields} }") == [(0, 0), (8, 0), (0, 0), (0, 0)]
+}
+
+test "an inner record's cost is paid in every element" {
+  expect costs_in(`record A { big: u8[1001] protected; } record B { all: A[100] protected; }`)
+    == [(464, 300)]
+}
+
+test "a field pays for the one that it pushes past a pin" {
+  expect costs_in(`record A { big: u8[1001] protected; a: u8[99]; b: u32 at 1100; }`)
+    == [(100, 0), (0, 0), (0, 0)]
+}
+
+test "costs add up to the growth, and a field that was exact has no cost or padding of its own" {
+  var exact_fields = 0
+  for seed in 0..2000 {
+    file = samples.declarations(u64(seed), has_pins: seed % 2 == 0)
+    declared = plan.as_declared(file)
+    repairs = plan.repaired(file, declared) catch _ { continue }
+    for at, costs in repairs.costs {
+      expect costs.sum(cost => cost.total()) == max(0, repairs.layouts[at].size - declared[at].size)
+      for field, placed in declared[at].places {
+        if not placed.member.is_protected {
+          expect costs[field].own == 0
+        } else if is_exact(file, declared[at], placed) {
+          exact_fields += 1
+          expect costs[field].own == 0
+          if file.records[at].fields[field].element is :scalar(_) {
+            now = repairs.layouts[at].places.first_where(other => other.member.field == field)
+            expect now is some(moved) and is_exact(file, repairs.layouts[at], moved)
+          }
+        }
+      }
+    }
+  }
+
+  expect exact_fields > 1000
+}
+
+fn is_exact(file: Declarations, laid_out: Layout, placed: layout.Placed) -> Bool {
+  (start, end) = (Int(placed.offset), placed.offset + placed.member.size)
+  audit.widest_bounds(file, laid_out.align, start, end) == (start, end)
+}
