@@ -56,7 +56,7 @@ fn run(options: Options) -> u8 {
     fail Failure { trouble: :no_repair, message }
   }
 
-  print(report.repairs(declarations, declared, repairs.layouts))
+  print(report.repairs(declarations, declared, repairs))
   0
 }
 

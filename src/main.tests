@@ -28,12 +28,12 @@ test "prints each record's exposures and its repaired layout" with scenarios {
     declared: 1004 bytes aligned to 2
     exposure: payload can reach 2 bytes of length, 1 byte of secret, 2 bytes past the record
     repaired: 1008 bytes aligned to 4 (+4)
-    offset   was  size  field      type      bounds   notes
-         0     2  1001  payload    u8[1001]  0..1004
-      1001           3  (padding)
-      1004     0     2  length     u16
-      1006  1003     1  secret     u8
-      1007           1  (padding)
+    offset   was  size  cost  inner  field      type      bounds   notes
+         0     2  1001     4         payload    u8[1001]  0..1004
+      1001           3               (padding)
+      1004     0     2               length     u16
+      1006  1003     1               secret     u8
+      1007           1               (padding)
     `
   with_tool(() => {
     expect run_command("packet") == printed(expected)
@@ -41,7 +41,7 @@ test "prints each record's exposures and its repaired layout" with scenarios {
   })
 }
 
-test "shows strides, pins and exact bounds" with scenarios {
+test "shows strides, pins, exact bounds and the costs of inner records" with scenarios {
   records = `
     record Id { key: u8[16] protected; }
     record Row { cells: u8[301] protected; }
@@ -51,23 +51,23 @@ test "shows strides, pins and exact bounds" with scenarios {
     record Id
     declared: 16 bytes aligned to 1
     repaired: no change
-    offset  was  size  field  type    bounds  notes
-         0    0    16  key    u8[16]  exact
+    offset  was  size  cost  inner  field  type    bounds  notes
+         0    0    16     0         key    u8[16]  exact
 
     record Row
     declared: 301 bytes aligned to 1
     exposure: cells can reach 1 byte before the record, 1 byte past the record
     repaired: 302 bytes aligned to 2 (+1)
-    offset  was  size  field      type     bounds  notes
-         0    0   301  cells      u8[301]  0..302
-       301          1  (padding)
+    offset  was  size  cost  inner  field      type     bounds  notes
+         0    0   301     1         cells      u8[301]  0..302
+       301          1               (padding)
 
     record Sheet
     declared: 634 bytes aligned to 1
     repaired: 636 bytes aligned to 2 (+2)
-    offset  was  size  field  type    bounds  notes
-         0    0    32  ids    Id[2]           pinned, stride 16
-        32   32   604  rows   Row[2]          stride 302 (was 301)
+    offset  was  size  cost  inner  field  type    bounds  notes
+         0    0    32            0  ids    Id[2]           pinned, stride 16
+        32   32   604            2  rows   Row[2]          stride 302 (was 301)
     `
   with_tool(() => { expect run_on("", records) == printed(expected) })
 }

@@ -3,15 +3,19 @@ import unicode
 import ./bounds { Encoding }
 import ./exposure { Exposure }
 import ./layout { Layout, Placed }
-import ./plan { Refusal }
+import ./plan { Refusal, Repairs }
 import ./records { Declarations, Field, Record }
 
-pub fn repairs(declarations: Declarations, declared: [Layout], repaired: [Layout]) -> Text {
+const headings: List<Text> = [
+  "offset", "was", "size", "cost", "inner", "field", "type", "bounds", "notes",
+]
+
+pub fn repairs(declarations: Declarations, declared: [Layout], outcome: Repairs) -> Text {
   var text = ""
   for at, record in declarations.records {
     if at > 0 { text.add("\n") }
-    text.add(summary(declarations.encoding, record, declared[at], repaired[at]))
-    text.add(field_table(declarations, at, declared, repaired))
+    text.add(summary(declarations.encoding, record, declared[at], outcome.layouts[at]))
+    text.add(field_table(declarations, at, declared, outcome))
   }
 
   text
@@ -27,23 +31,21 @@ fn summary(encoding: Encoding, record: Record, declared: Layout, repaired: Layou
   text + "repaired: {shape(repaired)} ({signed(repaired.size - declared.size)})\n"
 }
 
-fn field_table(
-  declarations: Declarations,
-  at: Size,
-  declared: [Layout],
-  repaired: [Layout],
-) -> Text {
-  var rows: List<List<Text>> = [["offset", "was", "size", "field", "type", "bounds", "notes"]]
-  var end = 0
+fn field_table(declarations: Declarations, at: Size, declared: [Layout], outcome: Repairs) -> Text {
+  repaired = outcome.layouts[..]
+  var rows: List<List<Text>> = [headings], end = 0
   for placed in repaired[at].places {
     if placed.offset > end { rows.push(padding_row(end, placed.offset)) }
     end = placed.end()
 
     field = declarations.records[at].fields[placed.member.field]
+    cost = outcome.costs[at][placed.member.field]
     rows.push([
       "{placed.offset}",
       "{declared[at].places[placed.member.field].offset}",
       "{placed.member.size}",
+      if field.is_protected { "{cost.own}" } else { "" },
+      if field.element is :record(_) { "{cost.inner}" } else { "" },
       field.name,
       type_of(field, declarations),
       bounds_cell(declarations.encoding, repaired[at], placed),
@@ -52,10 +54,12 @@ fn field_table(
   }
 
   if repaired[at].size > end { rows.push(padding_row(end, repaired[at].size)) }
-  unicode.format_table(rows, [:right, :right, :right])
+  unicode.format_table(rows, [:right, :right, :right, :right, :right])
 }
 
-fn padding_row(start: Int, end: Int) -> List<Text> { ["{start}", "", "{end - start}", "(padding)"] }
+fn padding_row(start: Int, end: Int) -> List<Text> {
+  ["{start}", "", "{end - start}", "", "", "(padding)"]
+}
 
 fn bounds_cell(encoding: Encoding, layout: Layout, placed: Placed) -> Text {
   if not placed.member.is_protected { return "" }
