@@ -3,8 +3,10 @@
 // Padding can't be charged to the field beside it, since one field's repair may shift another or
 // push it past a pin. So this starts from the declared record, makes one change at a time, and
 // charges each with what it adds. Inner records' repairs go first, and then each exposed field's.
+import ./bounds { address_bits }
 import ./exposure
-import ./layout { Layout, Slot }
+import ./layout { Layout, Slot, align_up }
+import ./packing { footprint }
 import ./repair { Job }
 
 pub data Cost {
@@ -22,7 +24,11 @@ pub fn share_out(job: Job, repaired: Layout) -> List<Cost> {
   if repaired.size <= job.declared.size { return costs }
 
   (start, changes) = changes_of(job)
-  sizes = sizes_between(job, start, changes)
+  sizes = if packs_tightly(job, start, changes) {
+    sizes_by_adding(job, start, changes)
+  } else {
+    sizes_by_arranging(job, start, changes)
+  }
 
   // A layout that's good enough after a change was good enough before it, so no change is charged
   // for bytes that a later one wins back.
@@ -61,11 +67,41 @@ fn changes_of(job: Job) -> (List<Slot>, List<Change>) {
 }
 
 // Returns the record's size between each change and the next, or none where no layout is found.
-fn sizes_between(job: Job, take slots: List<Slot>, changes: [Change]) -> List<Int?> {
+// This takes quadratic time.
+fn sizes_by_arranging(job: Job, take slots: List<Slot>, changes: [Change]) -> List<Int?> {
   var sizes = List<Int?>()
   for change in changes[..changes.size - 1] {
     slots[change.slot.member.field] = change.slot
     sizes.push(some(Int(job.arrange(slots).size)) catch _ { none })
+  }
+
+  sizes
+}
+
+// Whether the smallest layout is always the slots end to end. A slot with padding in front may
+// share it with a neighbor, and so do better than that.
+fn packs_tightly(job: Job, start: [Slot], changes: [Change]) -> Bool {
+  not job.record.is_ordered
+    and start.all(slot => slot.member.pin is none and slot.before == 0)
+    and changes.all(change => change.slot.before == 0)
+}
+
+// Does the job of `sizes_by_arranging` in linear time, for a record that packs tightly. The two can
+// differ only where neither is above the declared size.
+fn sizes_by_adding(job: Job, take slots: List<Slot>, changes: [Change]) -> List<Int?> {
+  var total = slots.sum(slot => Int(footprint(slot)))
+  var aligned_to = [0; address_bits + 1]  // How many slots have each power of two.
+  for slot in slots { aligned_to[slot.align.trailing_zeros()] += 1 }
+
+  var sizes = List<Int?>()
+  for change in changes[..changes.size - 1] {
+    replaced = replace(edit slots[change.slot.member.field], change.slot)
+    total += footprint(change.slot) - footprint(replaced)
+    aligned_to[replaced.align.trailing_zeros()] -= 1
+    aligned_to[change.slot.align.trailing_zeros()] += 1
+
+    power = aligned_to.find_last_where(count => count > 0) else panic("a record has a field")
+    sizes.push(align_up(total, max(job.record.align, 1 << power)))
   }
 
   sizes

@@ -62,6 +62,34 @@ test "costs add up to the growth, and a field that was exact has no cost or padd
   expect exact_fields > 1000
 }
 
+test "adding slots up gives the same sizes as arranging them" {
+  var compared = 0
+  for seed in 0..2000 {
+    file = samples.declarations(u64(seed), has_pins: false)
+    declared = plan.as_declared(file)
+    layouts = plan.repaired(file, declared).layouts
+    for at, record in file.records {
+      job = Job {
+        encoding: file.encoding,
+        record,
+        declared: declared[at],
+        members: plan.members_of(record, layouts),
+        most_align: bounds.address_space,
+      }
+
+      (start, changes) = changes_of(job)
+      if changes.size < 2 or not packs_tightly(job, start, changes) { continue }
+      compared += 1
+      expect sizes_by_adding(job, start, changes)
+          .map(size => size.map(n => max(n, job.declared.size)))
+        == sizes_by_arranging(job, start, changes)
+          .map(size => size.map(n => max(n, job.declared.size)))
+    }
+  }
+
+  expect compared > 500
+}
+
 fn is_exact(file: Declarations, laid_out: Layout, placed: layout.Placed) -> Bool {
   (start, end) = (Int(placed.offset), placed.offset + placed.member.size)
   audit.widest_bounds(file, laid_out.align, start, end) == (start, end)

@@ -37,7 +37,7 @@ pub fn reorder(slots: [Slot]) -> List<Slot> fails Misfit {
   packer.spots.map(spot => slots[spot.slot])
 }
 
-fn footprint(slot: Slot) -> Size { slot.before + slot.member.size + slot.after }
+pub fn footprint(slot: Slot) -> Size { slot.before + slot.member.size + slot.after }
 
 // Adds a slot after all the others, and remembers any gap that this leaves.
 fn Packer.put(edit self, at: Size, offset: Size) {

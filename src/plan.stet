@@ -68,7 +68,7 @@ fn alignment_limits(records: [Record]) -> List<Alignment> {
 }
 
 // Returns the record's fields in the order declared, given the layouts of the records before it.
-fn members_of(record: Record, layouts: [Layout]) -> List<Member> fails Misfit {
+pub fn members_of(record: Record, layouts: [Layout]) -> List<Member> fails Misfit {
   var members = List<Member>()
   for at, field in record.fields {
     (stride, align) = match field.element {

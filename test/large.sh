@@ -1,0 +1,50 @@
+#!/bin/sh
+# Runs the built program, $PROGRAM, on large inputs. It runs in an empty folder.
+set -eu
+
+# Checks that the rows of each table cover its record, and that the costs add up to its growth.
+audit() {
+  awk '
+    function finish() {
+      if (records && (end != size || costs != (size > was ? size - was : 0))) wrong = 1
+    }
+    $1 == "record" { finish(); records++; end = costs = 0 }
+    $1 == "declared:" { was = size = $2 }
+    $1 == "repaired:" && $2 != "no" { size = $2 }
+    $1 ~ /^[0-9]+$/ {
+      if ($1 != end) wrong = 1
+      end += $3 == "(padding)" ? $2 : $3
+      if ($4 ~ /^[0-9]+$/) costs += $4
+    }
+    END { finish(); exit wrong || records != expected }
+  ' expected="$1" out || { echo "the report on $2 doesn't add up"; exit 1; }
+}
+
+# Writes one record with this many protected fields, and a pin before every nth.
+wide_record() {
+  awk -v count="$1" -v nth="$2" 'BEGIN {
+    print "bounds mantissa 8; record Wide {"
+    for (i = 1; i <= count; i++) {
+      if (nth && i % nth == 0) printf "p%d: u8 at %d;\n", i, end++
+      size = 257 + i * 7919 % 9000
+      end += size
+      printf "f%d: u8[%d] protected;\n", i, size
+    }
+    print "}"
+  }'
+}
+
+wide_record 200000 0 | "$PROGRAM" > out
+audit 1 "a wide record"
+
+wide_record 2000 10 | "$PROGRAM" > out
+audit 1 "a wide record with pins"
+
+awk 'BEGIN {
+  print "bounds mantissa 8; record R0 { key: u8[1001] protected; }"
+  for (i = 1; i < 100000; i++) printf "record R%d { tag: u8; inner: R%d; }\n", i, i - 1
+}' | "$PROGRAM" > out
+audit 100000 "deeply nested records"
+
+echo 'bounds mantissa 2 step 4; record Huge { all: u8[0xffffffffffff] protected; }' | "$PROGRAM" > out
+grep -q '^repaired: 281474976710656 bytes aligned to 281474976710656 (+1)$' out
