@@ -4,6 +4,8 @@
 // of two that the pointer's exponent picks. The machine takes the smallest granule for which the
 // count fits in the mantissa, and rounds both ends of the range outward to that granule.
 
+part proofs/bounds
+
 pub const address_bits = 48
 pub const address_space = 1 << address_bits
 
@@ -22,6 +24,38 @@ pub data Encoding {
   step: Step = 1,      // Each granule is 2^step times the one before.
 }
 
+// The machine, for claims. It tries each exponent in turn, beginning with `from`.
+pub spec fn Encoding.exponent(self, address: Int, size: Int, from: Int) -> Int {
+  claim 0 <= result <= address_bits
+  decreases address_bits - from
+
+  if not 0 <= from < address_bits { return address_bits }
+  if granule_count(address, size, 1 << from) < 1 << @mantissa { return from }
+  @exponent(address, size, from + @step)
+}
+
+pub spec fn granule_count(address: Int, size: Int, granule: Int) -> Int {
+  if granule < 1 { 0 } else { (address + size - 1) / granule - address / granule + 1 }
+}
+
+// The first address that a pointer to these bytes may use.
+pub spec fn Encoding.base(self, address: Int, size: Int) -> Int {
+  address - address % (1 << @exponent(address, size, 0))
+}
+
+// The address after the last that it may use.
+pub spec fn Encoding.top(self, address: Int, size: Int) -> Int {
+  granule = 1 << @exponent(address, size, 0)
+  last = address + size - 1
+  last - last % granule + granule
+}
+
+// Whether a pointer to these bytes reaches all of them, and no more than `reach` says.
+pub spec fn Encoding.stays_within(self, address: Int, size: Int, reach: Reach) -> Bool {
+  address - reach.before <= @base(address, size) <= address
+    and address + size <= @top(address, size) <= address + size + reach.after
+}
+
 // How far a pointer to a field can reach outside it, at worst.
 pub data Reach { granule: Alignment, before: Offset, after: Offset }
 
@@ -30,11 +64,19 @@ pub fn Reach.is_exact(self) -> Bool { @before == 0 and @after == 0 }
 // Returns the reach of `size` bytes at `offset` in a record that may be at any multiple of `align`.
 // Some address gives each margin, though one address may not give both.
 pub fn Encoding.reach(self, offset: Offset, size: Length, align: Alignment) -> Reach {
-  for exponent in 0..address_bits by @step {
-    reach = reach_with(1 << exponent, offset, size, align)
-    if (reach.before + size - 1) >> exponent < (1 << @mantissa) - 1 { return reach }
+  claim every record: Offset {
+    if record % align == 0 { @stays_within(record + offset, size, result) }
   }
 
+  for exponent in 0..address_bits by @step {
+    reach = reach_with(1 << exponent, offset, size, align)
+    if (reach.before + size - 1) >> exponent < (1 << @mantissa) - 1 {
+      proof covers_every_address(self, offset, size, align, exponent)
+      return reach
+    }
+  }
+
+  proof covers_every_address(self, offset, size, align, address_bits)
   reach_with(address_space, offset, size, align)
 }
 
