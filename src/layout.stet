@@ -29,6 +29,32 @@ pub type Layout {
   pub readonly align: Alignment,
   pub readonly places: List<Placed>,  // These are in order of offset.
 }
+  claim @size % @align == 0
+  claim every placed in @places { placed.is_in_place(@align) and placed.end() <= @size }
+  claim every later in 0..@places.size {
+    every earlier in 0..later { @places[earlier].end() <= @places[later].offset }
+  }
+
+// Whether it's at its pin, if it has one, and is aligned in a record of this alignment.
+pub spec fn Placed.is_in_place(self, record_align: Int) -> Bool {
+  @offset == (@member.pin else @offset)
+    and @offset % @member.align == 0
+    and @member.align <= record_align
+}
+
+// In an aligned record, each element of an array of `inner` is aligned too. So what holds for
+// `inner` at every aligned address holds for each element, and so on down.
+pub proof fn elements_are_aligned(
+  outer: Layout,
+  at: Size,
+  inner: Layout,
+  record: Offset,
+  index: Size,
+) {
+  require at < outer.places.size, outer.places[at].member.align == inner.align
+  require record % outer.align == 0
+  claim (record + outer.places[at].offset + index * inner.size) % inner.align == 0
+}
 
 pub type Misfit =
   | too_large
@@ -38,13 +64,24 @@ pub type Misfit =
 // Puts the slots one after another, each as early as it can go.
 pub fn place(slots: [Slot], least_align: Alignment) -> Layout fails Misfit {
   require not slots.is_empty()
+  claim if succeeds { result.places.size == slots.size }
+  claim if succeeds {
+    every at, slot in slots { result.places[at].member == slot.member }
+  }
 
   var places = List<Placed>(), align = least_align
   places.reserve(slots.size)
 
   // Two neighbors can share the padding between them, so the two ends are tracked apart.
   var bytes_end: Offset = 0, padding_end: Offset = 0
-  for slot in slots {
+  for at, slot in slots {
+    invariant places.size == at and bytes_end <= padding_end
+    invariant every done in 0..at { places[done].member == slots[done].member }
+    invariant every placed in places { placed.is_in_place(align) and placed.end() <= bytes_end }
+    invariant every later in 0..at {
+      every earlier in 0..later { places[earlier].end() <= places[later].offset }
+    }
+
     offset = offset_for(slot, max(padding_end, bytes_end + slot.before))
     padding_end = Offset.of(offset + slot.member.size + slot.after) else fail :too_large
     bytes_end = offset + slot.member.size
@@ -57,6 +94,9 @@ pub fn place(slots: [Slot], least_align: Alignment) -> Layout fails Misfit {
 }
 
 fn offset_for(slot: Slot, earliest: Size) -> Offset fails Misfit {
+  claim if succeeds { result >= earliest and result % slot.member.align == 0 }
+  claim if succeeds and slot.member.pin is some(pin) { result == pin }
+
   pin = slot.member.pin else return Offset.of(align_up(earliest, slot.align)) else fail :too_large
   if pin & (slot.member.align - 1) != 0 { fail :pin_misaligned(slot.member, pin) }
   if pin < earliest { fail :pin_too_early(slot.member, pin, earliest) }
@@ -64,4 +104,8 @@ fn offset_for(slot: Slot, earliest: Size) -> Offset fails Misfit {
 }
 
 // This is `round_up` without a division.
-pub fn align_up(offset: Size, align: Alignment) -> Int { (offset + align - 1) & ~(align - 1) }
+pub fn align_up(offset: Size, align: Alignment) -> Int {
+  claim offset <= result < offset + align and result % align == 0
+
+  (offset + align - 1) & ~(align - 1)
+}
