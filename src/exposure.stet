@@ -1,5 +1,5 @@
 // Finds the protected fields whose rounded bounds reach something else.
-import ./bounds { Encoding }
+import ./bounds { Encoding, Offset }
 import ./layout { Layout, Placed }
 
 // Offsets in a record. Bounds that leave the record can have a negative start.
@@ -11,6 +11,27 @@ pub type Victim = before_record(Int) | field(Size, Int) | past_record(Int)
 
 pub data Exposure { field: Size, victims: List<Victim> }
 
+// Wherever the record is, a pointer to a protected field reaches all of that field, no byte of any
+// other, and nothing outside the record.
+pub spec fn is_safe(encoding: Encoding, layout: Layout) -> Bool {
+  every at in 0..layout.places.size { is_field_safe(encoding, layout, at) }
+}
+
+pub spec fn is_field_safe(encoding: Encoding, layout: Layout, at: Int) -> Bool {
+  field = layout.places.get(at) else return true
+  every record: Offset {
+    if field.member.is_protected and record % layout.align == 0 {
+      base = encoding.base(record + field.offset, field.member.size) - record
+      top = encoding.top(record + field.offset, field.member.size) - record
+      0 <= base <= field.offset
+        and field.end() <= top <= layout.size
+        and every other_at, other in layout.places {
+          other_at == at or other.end() <= base or top <= other.offset
+        }
+    }
+  }
+}
+
 // Returns all that a pointer to the field can reach, over every address that the record may have.
 pub fn bounds_of(encoding: Encoding, layout: Layout, placed: Placed) -> Span {
   reach = encoding.reach(placed.offset, placed.member.size, layout.align)
@@ -19,6 +40,8 @@ pub fn bounds_of(encoding: Encoding, layout: Layout, placed: Placed) -> Span {
 
 // Returns the exposures in order of offset.
 pub fn find_all(encoding: Encoding, layout: Layout) -> List<Exposure> {
+  claim if result.is_empty() { is_safe(encoding, layout) }
+
   var exposures = List<Exposure>()
   for at, placed in layout.places {
     if not is_exposed(encoding, layout, at) { continue }
@@ -32,6 +55,7 @@ pub fn find_all(encoding: Encoding, layout: Layout) -> List<Exposure> {
 // Bounds can't reach anything without passing over a next-door neighbor or an end of the record.
 fn is_exposed(encoding: Encoding, layout: Layout, at: Size) -> Bool {
   require at < layout.places.size
+  claim result or is_field_safe(encoding, layout, at)
 
   places = layout.places[..]
   if not places[at].member.is_protected { return false }

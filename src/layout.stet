@@ -42,6 +42,31 @@ pub spec fn Placed.is_in_place(self, record_align: Int) -> Bool {
     and @member.align <= record_align
 }
 
+// Whether the layout has each of these members, and no others.
+pub spec fn Layout.holds(self, members: [Member]) -> Bool {
+  @places.size == members.size and every member in members {
+    any placed in @places { placed.member == member }
+  }
+}
+
+// `members` has to be in the order declared.
+pub fn Layout.has_members(self, members: [Member]) -> Bool {
+  claim if result { @holds(members) }
+
+  if @places.size != members.size { return false }
+  var position = List.filled(members.size, Size(0))
+  for at, placed in @places { position[placed.member.field] = at }
+  for field, member in members {
+    invariant every done in members[..field] {
+      any placed in @places { placed.member == done }
+    }
+
+    if @places[position[field]].member != member { return false }
+  }
+
+  true
+}
+
 // In an aligned record, each element of an array of `inner` is aligned too. So what holds for
 // `inner` at every aligned address holds for each element, and so on down.
 pub proof fn elements_are_aligned(

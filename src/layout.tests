@@ -29,3 +29,11 @@ test "a record may fill the address space, and no more" {
   expect place([bare(address_space, 1)], 1).size == address_space
   expect place([bare(address_space, 1), bare(1, 1)], 1) fails :too_large
 }
+
+test "a lost, repeated or altered member is noticed" {
+  (a, b) = (Member { field: 0, size: 1, align: 1 }, Member { field: 1, size: 1, align: 1 })
+  expect place([Slot.bare(b), Slot.bare(a)], 1).has_members([a, b])
+  expect not place([Slot.bare(a)], 1).has_members([a, b])
+  expect not place([Slot.bare(a), Slot.bare(a)], 1).has_members([a, b])
+  expect not place([Slot.bare(a), Slot.bare(Member { ..b, size: 2 })], 1).has_members([a, b])
+}

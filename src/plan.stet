@@ -1,6 +1,7 @@
 // Lays out all of a file's records, each after the ones that it holds.
 import ./bounds { Alignment, Length, address_space }
 import ./cost { Cost }
+import ./exposure
 import ./layout { Layout, Member, Misfit, Slot }
 import ./records { Declarations, Record }
 import ./repair { Job }
@@ -28,8 +29,27 @@ pub fn as_declared(declarations: Declarations) -> List<Layout> fails Refusal {
   layouts
 }
 
+// Each of the record's fields is there once, protected if it was declared so, and at any pin.
+pub spec fn is_layout_of(record: Record, laid_out: Layout) -> Bool {
+  laid_out.places.size == record.fields.size and every at, field in record.fields {
+    any placed in laid_out.places {
+      placed.member.field == at
+        and placed.member.is_protected == field.is_protected
+        and placed.offset == (field.pin else placed.offset)
+    }
+  }
+}
+
 // Lays the records out so that none exposes anything. `declared` is from `as_declared`.
 pub fn repaired(declarations: Declarations, declared: [Layout]) -> Repairs fails Refusal {
+  claim if succeeds { result.layouts.size == declarations.records.size }
+  claim if succeeds {
+    every at, laid_out in result.layouts {
+      is_layout_of(declarations.records[at], laid_out)
+        and exposure.is_safe(declarations.encoding, laid_out)
+    }
+  }
+
   limits = alignment_limits(declarations.records)
   var layouts = List<Layout>(), costs = List<List<Cost>>()
   for at, record in declarations.records {
@@ -69,6 +89,15 @@ fn alignment_limits(records: [Record]) -> List<Alignment> {
 
 // Returns the record's fields in the order declared, given the layouts of the records before it.
 pub fn members_of(record: Record, layouts: [Layout]) -> List<Member> fails Misfit {
+  claim if succeeds { result.size == record.fields.size }
+  claim if succeeds {
+    every at, member in result {
+      member.field == at
+        and member.is_protected == record.fields[at].is_protected
+        and member.pin == record.fields[at].pin
+    }
+  }
+
   var members = List<Member>()
   for at, field in record.fields {
     (stride, align) = match field.element {

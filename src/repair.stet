@@ -15,10 +15,16 @@ pub data Job {
 }
 
 pub fn Job.repair(self) -> Layout fails Misfit {
-  is_as_declared = @declared.places.all(placed => placed.member == @members[placed.member.field])
-  if is_as_declared and exposure.find_all(@encoding, @declared).is_empty() { return @declared }
+  claim if succeeds {
+    result.holds(@members) and exposure.is_safe(@encoding, result)
+  }
+
+  if @declared.has_members(@members) and exposure.find_all(@encoding, @declared).is_empty() {
+    return @declared
+  }
 
   repaired = @arrange(@members.map(member => @slot_for(member)))
+  if not repaired.has_members(@members) { panic("a repair lost a field") }
   if not exposure.find_all(@encoding, repaired).is_empty() { panic("a repair left an exposure") }
   repaired
 }
