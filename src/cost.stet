@@ -14,16 +14,17 @@ pub data Cost {
   inner: Size = 0,  // For protecting fields of the record that it holds, in all of its elements.
 }
 
-pub fn Cost.total(self) -> Int { @own + @inner }
-
 data Change { slot: Slot, is_inner: Bool }
 
 // Returns each field's cost, in the order declared. If the record didn't grow, they're all zero.
 pub fn share_out(job: Job, repaired: Layout) -> List<Cost> {
+  claim result.sum(cost => cost.own + cost.inner) == max(0, repaired.size - job.declared.size)
+
   var costs = List.filled(job.members.size, Cost {})
   if repaired.size <= job.declared.size { return costs }
 
   (start, changes) = changes_of(job)
+  if changes.is_empty() { panic("a record grew with nothing to repair") }
   sizes = if packs_tightly(job, start, changes) {
     sizes_by_adding(job, start, changes)
   } else {
@@ -34,10 +35,13 @@ pub fn share_out(job: Job, repaired: Layout) -> List<Cost> {
   // for bytes that a later one wins back.
   var after: Int = repaired.size
   for at, change in reverse changes {
+    invariant costs.sum(cost => cost.own + cost.inner) == repaired.size - after
+    invariant after >= job.declared.size and (at > 0 or after == job.declared.size)
+
     reached = if at == 0 { job.declared.size } else { sizes[at - 1] else after }
     before = Int(reached).clamp(job.declared.size, after)
     edit cost = costs[change.slot.member.field]
-    if change.is_inner { cost.inner = after - before } else { cost.own = after - before }
+    if change.is_inner { cost.inner += after - before } else { cost.own += after - before }
     after = before
   }
 

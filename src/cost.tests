@@ -43,7 +43,8 @@ test "costs add up to the growth, and a field that was exact has no cost or padd
     declared = plan.as_declared(file)
     repairs = plan.repaired(file, declared) catch _ { continue }
     for at, costs in repairs.costs {
-      expect costs.sum(cost => cost.total()) == max(0, repairs.layouts[at].size - declared[at].size)
+      expect costs.sum(cost => cost.own + cost.inner)
+        == max(0, repairs.layouts[at].size - declared[at].size)
       for field, placed in declared[at].places {
         if not placed.member.is_protected {
           expect costs[field].own == 0
