@@ -1,6 +1,7 @@
 import ./audit
 import ./exposure
 import ./parser
+import ./records { Field }
 import ./samples
 
 fn declare(records: Str) -> Declarations { parser.parse("bounds mantissa 8; {records}") }
@@ -51,4 +52,49 @@ test "exposures are found just when the audit finds them, and nothing else is re
       == declared.all(laid_out => exposure.find_all(file.encoding, laid_out).is_empty())
     if is_safe { expect repaired(file, declared).layouts == declared }
   }
+}
+
+test "a record that may be reordered is refused only if its pinned fields alone expose something" {
+  var refusals = 0
+  for seed in 0..3000 {
+    var file = samples.declarations(u64(seed), has_pins: true)
+    file.records.truncate(1)
+    file.records[0].is_ordered = false
+    _ = repaired(file, as_declared(file)) catch _ {
+      refusals += 1
+      file.records[0].fields.retain(field => field.pin is not none)
+      file.records[0].align = 1 << 20
+      expect audit.exposes(file, as_declared(file), 0)
+    }
+  }
+
+  expect refusals > 20
+}
+
+data Huge { power: bounds.Mantissa, less: u8, is_protected: Bool, pin: bounds.Offset? }
+
+// The audit would take too long at these sizes, but each repair checks itself, and panics if it's
+// wrong.
+test "sizes up to the whole address space are repaired or refused" (
+  encoding: bounds.Encoding,
+  first: Huge,
+  others: [Huge?; 3],
+  is_ordered: Bool,
+) {
+  fields = (List.filled(1, first) + others.filter_map(huge => huge)).map(huge => Field {
+    name: "field",
+    element: :scalar(:u8),
+    dimensions: [max(1, (1 << huge.power) - huge.less)],
+    is_protected: huge.is_protected,
+    pin: huge.pin,
+  })
+
+  holder = Field { name: "two", element: :record(0), dimensions: [2], is_protected: true }
+  file = Declarations {
+    encoding,
+    records: [Record { name: "A", fields, is_ordered }, Record { name: "B", fields: [holder] }],
+  }
+
+  layouts = repaired(file, as_declared(file)).layouts catch _ { return }
+  expect audit.fault(file, layouts, 0) == none and audit.fault(file, layouts, 1) == none
 }
