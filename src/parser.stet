@@ -4,9 +4,10 @@ import ./bounds { Alignment, Encoding, Length, Mantissa, Offset, Step }
 import ./records { Declarations, Element, Field, Record, Scalar }
 
 const word_bytes = ascii_set_where(c => c is 'a'..='z' | 'A'..='Z' | '0'..='9' | '_')
+const byte_order_mark = "\u{feff}"
 
 pub fn parse(text: Str) -> Declarations {
-  var scanner = scan.new(text, scan.Comments { line: "#" })
+  var scanner = scan.new(text.trim_prefix(byte_order_mark), scan.Comments { line: "#" })
   encoding = parse_encoding(edit scanner)
 
   var records = List<Record>(), types = Map<Text, Element>()

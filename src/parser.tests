@@ -64,3 +64,7 @@ test "mistakes in numbers" {
 test "a field has one pin" {
   expect error_in_records(`record A { a: u8 at 1 at 2; }`).starts_with("2:23: expected")
 }
+
+test "a file may have a byte-order mark and CR LF" {
+  expect parse("\u{feff}bounds mantissa 8; # note\r\nrecord A \{ a: u8; }\r\n").records.size == 1
+}
