@@ -18,3 +18,22 @@
    isn't changed.
 5. Every field that I declared is there once, at its full size, aligned, and overlapping no other.
 6. The costs that I'm shown add up to what the record grew by.
+
+## Other rules
+- Fields are declared in order of offset, so a pin that's before the end of the field above it, or
+  off its type's alignment, is bad input. So are an empty record and an array of no elements.
+- A record or an array may be as large as the address space, 2^48 bytes.
+- A protected array is protected as a whole. To protect each element from the next, make it a record
+  with one protected field.
+- The padding inside a field of record type counts as part of that field.
+- A record has one layout, wherever it's used. If another record pins it at 12, it's aligned to no
+  more than 4 everywhere, and its protected fields get padding on both sides to make up for that.
+- The declared order is kept, unless it no longer fits the pins, or it makes the record grow and
+  another order is smaller. Reordering can leave a record smaller than it was declared, and then its
+  costs are all 0.
+- Costs are charged one change at a time: inner records' repairs first, and then exposed fields in
+  the order declared. So where two fields need the same padding, the first pays.
+- A field that exposed nothing as declared has a `cost` of 0. If another's repair shifts it and it
+  has to be aligned again, the other pays. If its own inner record grew, that's all under `inner`.
+- An exposure gives the worst case on each side, which may be at two different addresses. It's listed
+  once, under the record that declares the field.
