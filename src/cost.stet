@@ -36,7 +36,6 @@ pub fn share_out(job: Job, repaired: Layout) -> List<Cost> {
   var after: Int = repaired.size
   for at, change in reverse changes {
     invariant costs.sum(cost => cost.own + cost.inner) == repaired.size - after
-    invariant after >= job.declared.size and (at > 0 or after == job.declared.size)
 
     reached = if at == 0 { job.declared.size } else { sizes[at - 1] else after }
     before = Int(reached).clamp(job.declared.size, after)

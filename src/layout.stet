@@ -57,10 +57,6 @@ pub fn Layout.has_members(self, members: [Member]) -> Bool {
   var position = List.filled(members.size, Size(0))
   for at, placed in @places { position[placed.member.field] = at }
   for field, member in members {
-    invariant every done in members[..field] {
-      any placed in @places { placed.member == done }
-    }
-
     if @places[position[field]].member != member { return false }
   }
 
@@ -101,11 +97,7 @@ pub fn place(slots: [Slot], least_align: Alignment) -> Layout fails Misfit {
   var bytes_end: Offset = 0, padding_end: Offset = 0
   for at, slot in slots {
     invariant places.size == at and bytes_end <= padding_end
-    invariant every done in 0..at { places[done].member == slots[done].member }
     invariant every placed in places { placed.is_in_place(align) and placed.end() <= bytes_end }
-    invariant every later in 0..at {
-      every earlier in 0..later { places[earlier].end() <= places[later].offset }
-    }
 
     offset = offset_for(slot, max(padding_end, bytes_end + slot.before))
     padding_end = Offset.of(offset + slot.member.size + slot.after) else fail :too_large

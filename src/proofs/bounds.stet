@@ -46,6 +46,8 @@ proof fn covers_one_address(
   low_bits_are_fixed(record, offset + size - 1, align, 1 << exponent)
   count_is_bounded(address, size, reach.before, exponent)
   stops_in_time(encoding, address, size, 0, exponent)
+
+  // The machine's granule is no larger, so neither end is rounded any further.
   finer_rounds_less(address, encoding.exponent(address, size, 0), exponent)
   finer_rounds_less(address + size - 1, encoding.exponent(address, size, 0), exponent)
 }
