@@ -24,9 +24,9 @@ pub spec fn is_field_safe(encoding: Encoding, layout: Layout, at: Int) -> Bool {
       base = encoding.base(record + field.offset, field.member.size) - record
       top = encoding.top(record + field.offset, field.member.size) - record
       0 <= base <= field.offset
-        and field.end() <= top <= layout.size
+        and field.offset + field.member.size <= top <= layout.size
         and every other_at, other in layout.places {
-          other_at == at or other.end() <= base or top <= other.offset
+          other_at == at or other.offset + other.member.size <= base or top <= other.offset
         }
     }
   }

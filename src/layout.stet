@@ -30,9 +30,13 @@ pub type Layout {
   pub readonly places: List<Placed>,  // These are in order of offset.
 }
   claim @size % @align == 0
-  claim every placed in @places { placed.is_in_place(@align) and placed.end() <= @size }
+  claim every placed in @places {
+    placed.is_in_place(@align) and placed.offset + placed.member.size <= @size
+  }
   claim every later in 0..@places.size {
-    every earlier in 0..later { @places[earlier].end() <= @places[later].offset }
+    every earlier in 0..later {
+      @places[earlier].offset + @places[earlier].member.size <= @places[later].offset
+    }
   }
 
 // Whether it's at its pin, if it has one, and is aligned in a record of this alignment.
