@@ -2,7 +2,7 @@
 // alignments from the program, and tries each array element at each address on the model machine.
 import ./layout { Layout }
 import ./machine
-import ./records { Declarations, Field }
+import ./records { Declarations, Field, Scalar }
 
 // One occurrence of a field, at an offset from the outermost record.
 data Part { start: Int, end: Int, is_protected: Bool }
@@ -13,10 +13,16 @@ fn element_count(field: Field) -> Int {
   count
 }
 
+// The name gives the number of bits, so this doesn't rely on the program's table.
+fn size_of(scalar: Scalar) -> Int {
+  if scalar == :ptr { return 8 }
+  (scalar.name[1..].to_int() else panic("a number's type is named for its bits")) / 8
+}
+
 // Returns the field's size and alignment.
 fn shape_of(field: Field, layouts: [Layout]) -> (Int, Int) {
   match field.element {
-    :scalar(scalar) => (scalar.size * element_count(field), scalar.size)
+    :scalar(scalar) => (size_of(scalar) * element_count(field), size_of(scalar))
     :record(inner) => (layouts[inner].size * element_count(field), layouts[inner].align)
   }
 }

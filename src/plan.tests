@@ -6,6 +6,24 @@ import ./samples
 
 fn declare(records: Str) -> Declarations { parser.parse("bounds mantissa 8; {records}") }
 
+test "each scalar has the size and alignment that its name says" {
+  (name, size) = each(
+    ("u8", 1),
+    ("i8", 1),
+    ("u16", 2),
+    ("i16", 2),
+    ("u32", 4),
+    ("i32", 4),
+    ("f32", 4),
+    ("u64", 8),
+    ("i64", 8),
+    ("f64", 8),
+    ("ptr", 8),
+  )
+  laid_out = as_declared(declare("record A \{ x: {name}; }"))[0]
+  expect laid_out.size == size and laid_out.align == size
+}
+
 test "an array of records has the record's stride and alignment" {
   layouts = as_declared(declare(`record A { x: u32; y: u8; } record B { z: u8; a: A[2][5]; }`))
   expect layouts[0].size == 8

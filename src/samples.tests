@@ -28,7 +28,7 @@ fn field(name: Str, record_count: Size, edit rng: random.Rng) -> Field {
     return Field { name, element: :record(rng.below(record_count)), dimensions, is_protected }
   }
 
-  scalar = [Scalar.u8, Scalar.u8, Scalar.u8, Scalar.u16, Scalar.u32, Scalar.u64][rng.below(6)]
+  scalar = if rng.below(5) < 2 { Scalar.u8 } else { Scalar.all[rng.below(Scalar.all.size)] }
   dimensions = List.filled_by(rng.below(2), _ => bounds.Length(1 + rng.below(70)))
   Field { name, element: :scalar(scalar), dimensions, is_protected }
 }
