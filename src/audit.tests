@@ -4,6 +4,24 @@ import ./layout { Layout }
 import ./machine
 import ./records { Declarations, Field, Scalar }
 
+// A layout as plain numbers, which may break any rule. `field` is a position in the declaration.
+pub data Sketch { size: Int, align: Int, places: List<Place> }
+pub data Place { field: Size, offset: Int, size: Int }
+
+pub fn Place.end(self) -> Int { @offset + @size }
+
+pub fn sketches(layouts: [Layout]) -> List<Sketch> {
+  layouts.map(laid_out => Sketch {
+    size: laid_out.size,
+    align: laid_out.align,
+    places: laid_out.places.map(placed => Place {
+      field: placed.member.field,
+      offset: placed.offset,
+      size: placed.member.size,
+    }),
+  })
+}
+
 // One occurrence of a field, at an offset from the outermost record.
 data Part { start: Int, end: Int, is_protected: Bool }
 
@@ -20,17 +38,36 @@ fn size_of(scalar: Scalar) -> Int {
 }
 
 // Returns the field's size and alignment.
-fn shape_of(field: Field, layouts: [Layout]) -> (Int, Int) {
+pub fn shape_of(field: Field, layouts: [Sketch]) -> (Int, Int) {
   match field.element {
     :scalar(scalar) => (size_of(scalar) * element_count(field), size_of(scalar))
     :record(inner) => (layouts[inner].size * element_count(field), layouts[inner].align)
   }
 }
 
-fn parts_of(file: Declarations, layouts: [Layout], record: Size, base: Int) -> List<Part> {
+// Lays the records out as a C compiler would, with a gap before each pin.
+pub fn as_in_c(file: Declarations) -> List<Sketch> {
+  var layouts = List<Sketch>()
+  for record in file.records {
+    var places = List<Place>(), end = 0, record_align = Int(record.align)
+    for at, field in record.fields {
+      (size, align) = shape_of(field, layouts)
+      offset: Int = if field.pin is some(pin) { pin } else { end.round_up(align) }
+      places.push(Place { field: at, offset, size })
+      end = offset + size
+      record_align = max(record_align, align)
+    }
+
+    layouts.push(Sketch { size: end.round_up(record_align), align: record_align, places })
+  }
+
+  layouts
+}
+
+fn parts_of(file: Declarations, layouts: [Sketch], record: Size, base: Int) -> List<Part> {
   var parts = List<Part>()
   for placed in layouts[record].places {
-    field = file.records[record].fields[placed.member.field]
+    field = file.records[record].fields[placed.field]
     start = base + placed.offset
     end = start + shape_of(field, layouts).0
     parts.push(Part { start, end, is_protected: field.is_protected })
@@ -60,7 +97,7 @@ pub fn widest_bounds(file: Declarations, align: Int, start: Int, end: Int) -> (I
 
 // Whether any protected field, however deep in the record, reaches another or leaves the record.
 // The padding inside a field of record type counts as bytes of that field.
-pub fn exposes(file: Declarations, layouts: [Layout], record: Size) -> Bool {
+pub fn exposes(file: Declarations, layouts: [Sketch], record: Size) -> Bool {
   parts = parts_of(file, layouts, record, 0)
   for part in parts {
     if not part.is_protected { continue }
@@ -77,9 +114,9 @@ pub fn exposes(file: Declarations, layouts: [Layout], record: Size) -> Bool {
 }
 
 // Names the first rule that the record's layout breaks, other than that of exposure.
-pub fn fault(file: Declarations, layouts: [Layout], at: Size) -> Text? {
+pub fn fault(file: Declarations, layouts: [Sketch], at: Size) -> Text? {
   (record, laid_out) = (file.records[at], layouts[at])
-  order = laid_out.places.map(placed => placed.member.field)
+  order = laid_out.places.map(placed => placed.field)
   declared_order = List.filled_by(record.fields.size, field => Size(field))
   if order.sorted() != declared_order { return "a field is lost or repeated" }
   if record.is_ordered and order != declared_order { return "an ordered record was reordered" }
@@ -88,9 +125,9 @@ pub fn fault(file: Declarations, layouts: [Layout], at: Size) -> Text? {
 
   var end = 0
   for placed in laid_out.places {
-    field = record.fields[placed.member.field]
+    field = record.fields[placed.field]
     (size, align) = shape_of(field, layouts)
-    if placed.member.size != size { return "{field.name} has the wrong size" }
+    if placed.size != size { return "{field.name} has the wrong size" }
     if field.pin is some(pin) and placed.offset != pin { return "{field.name} left its pin" }
     if placed.offset % align != 0 or laid_out.align % align != 0 {
       return "{field.name} is misaligned"

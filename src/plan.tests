@@ -42,7 +42,7 @@ test "a repair breaks no rule, in any element at any address" {
   var repairs = 0
   for seed in 0..2000 {
     file = samples.declarations(u64(seed), has_pins: seed % 2 == 0)
-    layouts = repaired(file, as_declared(file)).layouts catch refusal {
+    layouts = audit.sketches(repaired(file, as_declared(file)).layouts) catch refusal {
       expect refusal.misfit is :pin_too_early(_, _, _)
       expect seed % 2 == 0  // Only pins can stand in the way.
       continue
@@ -63,9 +63,11 @@ test "exposures are found just when the audit finds them, and nothing else is re
     file = samples.declarations(u64(seed), has_pins: true)
     declared = as_declared(file)
     records = List.filled_by(declared.size, at => Size(at))
-    expect records.all(at => audit.fault(file, declared, at) is none)
+    in_c = audit.as_in_c(file)
+    expect audit.sketches(declared) == in_c
+    expect records.all(at => audit.fault(file, in_c, at) is none)
 
-    is_safe = records.all(at => not audit.exposes(file, declared, at))
+    is_safe = records.all(at => not audit.exposes(file, in_c, at))
     expect is_safe
       == declared.all(laid_out => exposure.find_all(file.encoding, laid_out).is_empty())
     if is_safe { expect repaired(file, declared).layouts == declared }
@@ -82,7 +84,7 @@ test "a record that may be reordered is refused only if its pinned fields alone 
       refusals += 1
       file.records[0].fields.retain(field => field.pin is not none)
       file.records[0].align = 1 << 20
-      expect audit.exposes(file, as_declared(file), 0)
+      expect audit.exposes(file, audit.as_in_c(file), 0)
     }
   }
 
@@ -113,6 +115,6 @@ test "sizes up to the whole address space are repaired or refused" (
     records: [Record { name: "A", fields, is_ordered }, Record { name: "B", fields: [holder] }],
   }
 
-  layouts = repaired(file, as_declared(file)).layouts catch _ { return }
+  layouts = audit.sketches(repaired(file, as_declared(file)).layouts) catch _ { return }
   expect audit.fault(file, layouts, 0) == none and audit.fault(file, layouts, 1) == none
 }
