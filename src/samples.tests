@@ -42,3 +42,33 @@ fn pin_last_field(edit made: Declarations, edit rng: random.Rng) {
   made.records[record].fields[last].pin =
     placed.offset + placed.member.align * rng.below(2) * rng.below(40)
 }
+
+// Writes the declarations out as a user would.
+pub fn source(file: Declarations) -> Text {
+  var text = "bounds mantissa {file.encoding.mantissa} step {file.encoding.step};\n"
+  for record in file.records {
+    text.add("record {record.name}")
+    if record.align > 1 { text.add(" align {record.align}") }
+    if record.is_ordered { text.add(" ordered") }
+    text.add(" \{\n")
+    for declared in record.fields {
+      text.add("  {declared.name}: {type_name(file, declared)}")
+      if declared.is_protected { text.add(" protected") }
+      if declared.pin is some(pin) { text.add(" at {pin}") }
+      text.add(";\n")
+    }
+
+    text.add("}\n")
+  }
+
+  text
+}
+
+pub fn type_name(file: Declarations, declared: Field) -> Text {
+  element: Text = match declared.element {
+    :scalar(scalar) => scalar.name
+    :record(inner) => file.records[inner].name
+  }
+
+  element + declared.dimensions.map(count => "[{count}]").join("")
+}
