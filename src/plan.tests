@@ -3,6 +3,7 @@ import ./exposure
 import ./parser
 import ./records { Field }
 import ./samples
+import ./search
 
 fn declare(records: Str) -> Declarations { parser.parse("bounds mantissa 8; {records}") }
 
@@ -89,6 +90,26 @@ test "a record that may be reordered is refused only if its pinned fields alone 
   }
 
   expect refusals > 20
+}
+
+test "a single record is refused just when the search finds no safe layout, ordered or not" {
+  is_ordered = each(false, true)
+  var refusals = 0
+  for seed in 0..4000 {
+    var file = samples.declarations(u64(seed), has_pins: true, scale: samples.tiny)
+    file.records.truncate(1)
+    file.records[0].is_ordered = is_ordered
+    if is_refused(file) { refusals += 1 }
+    expect is_refused(file) == not search.has_repair(file)
+  }
+
+  expect refusals > 20
+}
+
+fn is_refused(file: Declarations) -> Bool {
+  declared = as_declared(file)
+  _ = repaired(file, declared) catch _ { return true }
+  false
 }
 
 data Huge { power: bounds.Mantissa, less: u8, is_protected: Bool, pin: bounds.Offset? }

@@ -4,24 +4,30 @@ import ./bounds { Encoding }
 import ./plan
 import ./records { Declarations, Field, Record, Scalar }
 
+// The most that a sample may have.
+pub data Scale { fields: Size = 6, items: Size = 70, gap: Size = 40 }
+
+// These are few and short enough to try in every order, and have little room before their pins.
+pub const tiny = Scale { fields: 4, items: 20, gap: 8 }
+
 // Every result can be laid out as declared.
-pub fn declarations(seed: u64, has_pins: Bool) -> Declarations {
+pub fn declarations(seed: u64, has_pins: Bool, scale: Scale = Scale {}) -> Declarations {
   var rng = random.new(seed)
   encoding = Encoding { mantissa: 2 + rng.below(4), step: 1 + rng.below(3) }
   var made = Declarations { encoding, records: [] }
   for at in 0..1 + rng.below(3) {
     align = if rng.below(5) == 0 { 1 << rng.below(6) } else { 1 }
     made.records.push(Record { name: "R{at}", fields: [], align, is_ordered: rng.below(4) == 0 })
-    for number in 0..1 + rng.below(6) {
-      made.records[at].fields.push(field("f{number}", at, edit rng))
-      if has_pins and rng.below(4) == 0 { pin_last_field(edit made, edit rng) }
+    for number in 0..1 + rng.below(scale.fields) {
+      made.records[at].fields.push(field("f{number}", at, scale, edit rng))
+      if has_pins and rng.below(4) == 0 { pin_last_field(edit made, scale, edit rng) }
     }
   }
 
   made
 }
 
-fn field(name: Str, record_count: Size, edit rng: random.Rng) -> Field {
+fn field(name: Str, record_count: Size, scale: Scale, edit rng: random.Rng) -> Field {
   is_protected = rng.below(2) == 0
   if record_count > 0 and rng.below(3) == 0 {
     dimensions = List.filled_by(rng.below(3), _ => bounds.Length(1 + rng.below(2)))
@@ -29,18 +35,18 @@ fn field(name: Str, record_count: Size, edit rng: random.Rng) -> Field {
   }
 
   scalar = if rng.below(5) < 2 { Scalar.u8 } else { Scalar.all[rng.below(Scalar.all.size)] }
-  dimensions = List.filled_by(rng.below(2), _ => bounds.Length(1 + rng.below(70)))
+  dimensions = List.filled_by(rng.below(2), _ => bounds.Length(1 + rng.below(scale.items)))
   Field { name, element: :scalar(scalar), dimensions, is_protected }
 }
 
 // Pins it where it falls, or somewhat later.
-fn pin_last_field(edit made: Declarations, edit rng: random.Rng) {
+fn pin_last_field(edit made: Declarations, scale: Scale, edit rng: random.Rng) {
   layouts = plan.as_declared(made) catch _ { panic("a sample is valid") }
   record = made.records.size - 1
   last = made.records[record].fields.size - 1
   placed = layouts[record].places[last]
   made.records[record].fields[last].pin =
-    placed.offset + placed.member.align * rng.below(2) * rng.below(40)
+    placed.offset + placed.member.align * rng.below(2) * rng.below(scale.gap)
 }
 
 // Writes the declarations out as a user would.
