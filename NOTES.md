@@ -8,6 +8,9 @@
   record may be at any multiple of its alignment, with anything beside it. Bounds are "exact" only
   if they're exact at all those addresses, and bounds that leave the record are an exposure.
 - **What if a pin and a protection can't both be kept?** The command says so and prints no layout.
+- **Must every file that has a safe layout be repaired?** Finding the smallest layout around pins is
+  bin packing, so the command doesn't try them all. A record can be refused because one inside it
+  came out larger than it had to. README.md has an example.
 
 ## Rules that always hold
 1. A pointer to a protected field reaches all of that field.
@@ -28,9 +31,13 @@
 - The padding inside a field of record type counts as part of that field.
 - A record has one layout, wherever it's used. If another record pins it at 12, it's aligned to no
   more than 4 everywhere, and its protected fields get padding on both sides to make up for that.
-- The declared order is kept, unless it no longer fits the pins, or it makes the record grow and
-  another order is smaller. Reordering can leave a record smaller than it was declared, and then its
-  costs are all 0.
+- If a record no longer fits its pins, the records in their way are reordered where that's smaller,
+  and then their alignment is halved until it fits. None is aligned less than it was declared, and
+  one with nothing to repair is left alone. If that fails too, the refusal names the furthest record
+  that any attempt got to.
+- Otherwise the declared order is kept, unless it no longer fits the pins, or it makes the record
+  grow and another order is smaller. Reordering can leave a record smaller than it was declared, and
+  then its costs are all 0.
 - Costs are charged one change at a time: inner records' repairs first, and then exposed fields in
   the order declared. So where two fields need the same padding, the first pays.
 - A field that exposed nothing as declared has a `cost` of 0. If another's repair shifts it and it

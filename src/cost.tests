@@ -75,7 +75,7 @@ test "adding slots up gives the same sizes as arranging them" {
         record,
         declared: declared[at],
         members: plan.members_of(record, layouts),
-        most_align: bounds.address_space,
+        limit: repair.Limit {},
       }
 
       (start, changes) = changes_of(job)

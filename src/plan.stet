@@ -1,10 +1,11 @@
 // Lays out all of a file's records, each after the ones that it holds.
-import ./bounds { Alignment, Length, address_space }
+import ./bounds { Length }
 import ./cost { Cost }
 import ./exposure
 import ./layout { Layout, Member, Misfit, Slot }
+import ./limits
 import ./records { Declarations, Record }
-import ./repair { Job }
+import ./repair { Job, Limit }
 
 // Each list has an item for each record.
 pub data Repairs { layouts: List<Layout>, costs: List<List<Cost>> }
@@ -50,16 +51,20 @@ pub fn repaired(declarations: Declarations, declared: [Layout]) -> Repairs fails
     }
   }
 
-  limits = alignment_limits(declarations.records)
+  repaired_within(declarations, declared, limits.for_pins(declarations.records)) catch _ {
+    repaired_within(declarations, declared, limits.tightened(declarations, declared))
+  }
+}
+
+fn repaired_within(
+  declarations: Declarations,
+  declared: [Layout],
+  record_limits: [Limit],
+) -> Repairs fails Refusal {
   var layouts = List<Layout>(), costs = List<List<Cost>>()
-  for at, record in declarations.records {
-    members = members_of(record, layouts) catch misfit { fail Refusal { record: at, misfit } }
-    job = Job {
-      encoding: declarations.encoding,
-      record,
-      declared: declared[at],
-      members,
-      most_align: limits[at],
+  for at in 0..declarations.records.size {
+    job = next_job(declarations, declared, layouts, record_limits[at]) catch misfit {
+      fail Refusal { record: at, misfit }
     }
 
     laid_out = job.repair() catch misfit { fail Refusal { record: at, misfit } }
@@ -70,21 +75,21 @@ pub fn repaired(declarations: Declarations, declared: [Layout]) -> Repairs fails
   Repairs { layouts, costs }
 }
 
-// Returns the most that each record can be aligned to. A record that's pinned at 12 in another can
-// only be aligned to 4, and so can any record inside it.
-fn alignment_limits(records: [Record]) -> List<Alignment> {
-  var limits = List.filled(records.size, Alignment(address_space))
-  for at, record in reverse records {
-    for field in record.fields {
-      :record(inner) = field.element else continue
-      limits[inner] = min(limits[inner], limits[at])
-      if field.pin is some(pin) and pin > 0 {
-        limits[inner] = min(limits[inner], 1 << pin.trailing_zeros())
-      }
-    }
+// Returns the job of repairing the record that comes after those in `layouts`.
+pub fn next_job(
+  declarations: Declarations,
+  declared: [Layout],
+  layouts: [Layout],
+  limit: Limit,
+) -> Job fails Misfit {
+  at = layouts.size
+  Job {
+    encoding: declarations.encoding,
+    record: declarations.records[at],
+    declared: declared[at],
+    members: members_of(declarations.records[at], layouts),
+    limit,
   }
-
-  limits
 }
 
 // Returns the record's fields in the order declared, given the layouts of the records before it.

@@ -1,9 +1,15 @@
 // Lays out one record so that it exposes nothing.
-import ./bounds { Alignment, Encoding }
+import ./bounds { Alignment, Encoding, address_space }
 import ./exposure
 import ./layout { Layout, Member, Misfit, Slot }
 import ./packing
 import ./records { Record }
+
+// What the pins of the records that hold a record ask of it.
+pub data Limit {
+  most_align: Alignment = address_space,
+  is_cramped: Bool = false,  // Every byte counts, so it's reordered even if it hasn't grown.
+}
 
 // One record to repair.
 pub data Job {
@@ -11,7 +17,7 @@ pub data Job {
   record: read Record,
   declared: read Layout,
   members: List<Member>,  // In the order declared, with the repaired sizes of any inner records.
-  most_align: Alignment,  // Any more would break a pin in a record that holds this one.
+  limit: Limit,
 }
 
 pub fn Job.repair(self) -> Layout fails Misfit {
@@ -29,11 +35,11 @@ pub fn Job.repair(self) -> Layout fails Misfit {
   repaired
 }
 
-// Keeps the declared order, unless that makes the record grow and another order is smaller.
+// Keeps the declared order, unless another is smaller and the record grows or is cramped.
 pub fn Job.arrange(self, slots: [Slot]) -> Layout fails Misfit {
   if @record.is_ordered { return layout.place(slots, @record.align) }
   in_order = layout.place(slots, @record.align) catch _ { return @reordered(slots) }
-  if in_order.size <= @declared.size { return in_order }
+  if in_order.size <= @declared.size and not @limit.is_cramped { return in_order }
   reordered = @reordered(slots) catch _ { return in_order }
   if reordered.size < in_order.size { reordered } else { in_order }
 }
@@ -48,7 +54,8 @@ fn Job.reordered(self, slots: [Slot]) -> Layout fails Misfit {
 pub fn Job.slot_for(self, member: Member) -> Slot {
   if not member.is_protected { return Slot.bare(member) }
   offset = member.pin else 0
-  align = max(member.align, min(@encoding.granule_at(offset, member.size), @most_align))
+  most_align = max(@limit.most_align, @declared.align)  // No limit takes away what it had.
+  align = max(member.align, min(@encoding.granule_at(offset, member.size), most_align))
   reach = @encoding.reach(offset, member.size, align)
   Slot { member, align, before: reach.before, after: reach.after }
 }

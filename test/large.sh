@@ -46,5 +46,15 @@ awk 'BEGIN {
 }' | "$PROGRAM" > out
 audit 100000 "deeply nested records"
 
+# Each of these is refused until the record inside it is aligned less.
+awk 'BEGIN {
+  print "bounds mantissa 2 step 3;"
+  for (i = 0; i < 50000; i++) {
+    printf "record Inner%d { key: u8[17] protected at 9; }\n", i
+    printf "record Outer%d ordered { tag: u16; inner: Inner%d; end: u16 at 38; }\n", i, i
+  }
+}' | "$PROGRAM" > out
+audit 100000 "many records with tight pins"
+
 echo 'bounds mantissa 2 step 4; record Huge { all: u8[0xffffffffffff] protected; }' | "$PROGRAM" > out
 grep -q '^repaired: 281474976710656 bytes aligned to 281474976710656 (+1)$' out

@@ -1,0 +1,92 @@
+// Proposes how far each record has to give way to the pins of those that hold it. A record that's
+// aligned less is still safe, since its protected fields are padded to make up for it.
+import ./bounds { address_bits }
+import ./layout { Layout }
+import ./plan
+import ./records { Declarations, Record }
+import ./repair { Limit }
+
+// Returns the most that each record can be aligned to. A record that's pinned at 12 in another can
+// only be aligned to 4, and so can any record inside it.
+pub fn for_pins(records: [Record]) -> List<Limit> {
+  var limits = List.filled(records.size, Limit {})
+  for at, record in reverse records {
+    for field in record.fields {
+      :record(inner) = field.element else continue
+      limits[inner].most_align = min(limits[inner].most_align, limits[at].most_align)
+      if field.pin is some(pin) and pin > 0 {
+        limits[inner].most_align = min(limits[inner].most_align, 1 << pin.trailing_zeros())
+      }
+    }
+  }
+
+  limits
+}
+
+// An inner record's repair can push a field past a pin, where another repair wouldn't. So this
+// packs what refused records hold, and then halves its alignment until none is refused. It serves
+// them all in each round, so there are at most 49 rounds however many there are.
+//
+// If some record is always refused, it returns the limits that got furthest through the file, so
+// that the refusal doesn't name a record that could have been repaired.
+pub fn tightened(declarations: Declarations, declared: [Layout]) -> List<Limit> {
+  var limits = for_pins(declarations.records)
+  var trial = try_limits(declarations, declared, limits)
+  var best = limits, furthest = trial.first_refused()
+  for power in reverse 0..=address_bits {
+    if furthest == declared.size { break }
+
+    var is_changed = false
+    for at, is_blamed in blamed(declarations.records, trial) {
+      if not is_blamed { continue }
+      is_too_aligned = trial.layouts[at].align > max(1 << power, declared[at].align)
+      if is_too_aligned or not limits[at].is_cramped {
+        limits[at] = Limit { most_align: min(limits[at].most_align, 1 << power), is_cramped: true }
+        is_changed = true
+      }
+    }
+
+    if not is_changed { continue }
+    trial = try_limits(declarations, declared, limits)
+    if trial.first_refused() > furthest {
+      best = limits
+      furthest = trial.first_refused()
+    }
+  }
+
+  best
+}
+
+// Each list has an item for each record. One that's refused is left as it was declared.
+data Trial { layouts: List<Layout> = [], is_refused: List<Bool> = [] }
+
+fn Trial.first_refused(self) -> Size { @is_refused.find(true) else @is_refused.size }
+
+fn try_limits(declarations: Declarations, declared: [Layout], limits: [Limit]) -> Trial {
+  var trial = Trial {}
+  for at, limit in limits {
+    repaired = some(plan.next_job(declarations, declared, trial.layouts, limit).repair()) catch _ {
+      none
+    }
+
+    trial.is_refused.push(repaired is none)
+    trial.layouts.push(repaired else declared[at])
+  }
+
+  trial
+}
+
+// Returns whether each record may be in the way of a refused one's pins, however deep inside it.
+// A field that can be moved past all of the pins is never in the way.
+fn blamed(records: [Record], trial: Trial) -> List<Bool> {
+  var is_blamed = List.filled(records.size, false)
+  for at, record in reverse records {
+    if not is_blamed[at] and not trial.is_refused[at] { continue }
+    for field in record.fields {
+      :record(inner) = field.element else continue
+      if is_blamed[at] or record.is_ordered or field.pin is not none { is_blamed[inner] = true }
+    }
+  }
+
+  is_blamed
+}

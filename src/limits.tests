@@ -1,0 +1,111 @@
+import ./audit { Sketch }
+import ./parser
+import ./records { Field }
+import ./samples
+import ./search
+
+// R0 is aligned to 8 by itself, which would put its end at 40.
+const tight = `
+  bounds mantissa 2 step 3;
+  record R0 { f0: u8[17] protected at 9; }
+  record R1 ordered { f0: u16; f1: R0; f2: u16[2] at 38; }
+  `
+
+fn repair(file: Declarations) -> List<Sketch> {
+  audit.sketches(plan.repaired(file, plan.as_declared(file)).layouts)
+}
+
+// Returns each record's size and alignment.
+fn shapes_in(text: Str) -> List<(Int, Int)> {
+  repair(parser.parse(text)).map(sketch => (sketch.size, sketch.align))
+}
+
+// Whether the file is repaired. If it is, the repair has to pass the audit.
+fn is_repaired(file: Declarations) -> Bool {
+  layouts = repair(file) catch _ { return false }
+  for at in 0..layouts.size {
+    expect audit.fault(file, layouts, at) == none
+    expect not audit.exposes(file, layouts, at)
+  }
+
+  true
+}
+
+test "an inner record is aligned less where that makes room before a pin" {
+  expect shapes_in(tight) == [(32, 4), (44, 4)]
+  expect is_repaired(parser.parse(tight))
+}
+
+test "an inner record that didn't grow is reordered where that makes room before a pin" {
+  inner = `bounds mantissa 8; record A { a: u8; big: u8[1001] protected; b: u64; c: u8; }`
+  holder = `record B ordered { big: u8[1001] protected; x: u8[7]; a: A; y: u8 at 2032; }`
+  expect shapes_in(inner) == [(1024, 8)]
+  expect shapes_in(inner + holder) == [(1016, 8), (2040, 8)]
+}
+
+// README.md gives this example. Rewrite it there if the packing gets better.
+test "a file can still be refused because an inner record isn't packed as tightly as it could be" {
+  file = parser.parse(`
+    bounds mantissa 8;
+    record A { a: u8 at 0; big: u8[1000] protected; b: u8[7]; }
+    record B { a: A at 0; b: u8 at 1008; }
+    `)
+  expect search.has_repair(file) and not is_repaired(file)
+}
+
+test "records that aren't in the way keep their alignment" {
+  others = `
+    record Free { f0: u8[17] protected at 9; }
+    record Holder { f0: R0 at 0; f1: u8 at 32; f2: Free; }
+    `
+  expect shapes_in("{tight} {others}")[2] == (32, 8)
+}
+
+test "a refusal names the record that has no repair, and not an earlier one that has" {
+  hopeless = `record R2 ordered { f0: u8; f1: R0; f2: u8 at 27; }`
+  expect shapes_in("{tight} {hopeless}") fails plan.Refusal { record: 2, .. }
+}
+
+test "a record that holds an ordered one is refused just when the search finds no safe layout" {
+  var refusals = 0, rescues = 0
+  for seed in 0..3000 {
+    var file = samples.declarations(u64(seed), has_pins: seed % 2 == 0, scale: samples.tiny)
+    file.records.truncate(1)
+    file.records[0].is_ordered = true
+    if not audit.exposes(file, audit.as_in_c(file), 0) { continue }
+    inner = audit.as_in_c(file)[0]
+    for slack in 0..24 {
+      with_holder = held(file, inner, seed, slack)
+      is_found = is_repaired(with_holder)
+      expect is_found == search.has_repair(with_holder)
+      if not is_found { refusals += 1 } else if is_tightened(with_holder) { rescues += 1 }
+    }
+  }
+
+  expect refusals > 500 and rescues > 100
+}
+
+// Adds a record that holds the first, and has `slack` bytes to spare before a pin. The seed picks
+// how it's held.
+fn held(file: Declarations, inner: Sketch, seed: Int, slack: Int) -> Declarations {
+  (lead, count, is_pinned) = (1 + seed % 7, 1 + seed / 2 % 2, seed % 3 == 0)
+  start = lead.round_up(inner.align)
+  fields: List<Field> = [
+    Field { name: "lead", element: :scalar(:u8), dimensions: [lead] },
+    Field {
+      name: "inner",
+      element: :record(0),
+      dimensions: [count],
+      is_protected: seed % 5 == 0,
+      pin: if is_pinned { start } else { none },
+    },
+    Field { name: "last", element: :scalar(:u8), pin: start + count * inner.size + slack },
+  ]
+
+  holder = Record { name: "Holder", fields, is_ordered: not is_pinned }
+  Declarations { ..file, records: file.records + [holder] }
+}
+
+fn is_tightened(file: Declarations) -> Bool {
+  tightened(file, plan.as_declared(file)) != for_pins(file.records)
+}
