@@ -113,6 +113,33 @@ pub fn exposes(file: Declarations, layouts: [Sketch], record: Size) -> Bool {
   false
 }
 
+// Names some padding that could be taken out, if the record would be just as safe without it.
+pub fn needless_padding(file: Declarations, layouts: [Sketch], at: Size) -> Text? {
+  (fields, laid_out) = (file.records[at].fields[..], layouts[at])
+
+  // Only this record's own fields matter, so those inside it are left out.
+  var changed = layouts[..at].map(inner => Sketch { ..inner, places: [] }), end = 0
+  changed.push(Sketch { ..laid_out, size: laid_out.size - laid_out.align })
+  if fault(file, changed, at) is none and not exposes(file, changed, at) { return "at the end" }
+
+  changed[at] = laid_out
+  for position, placed in laid_out.places {
+    field = fields[placed.field]
+    align = shape_of(field, layouts).1
+    if field.pin is none {
+      for offset in end.round_up(align)..placed.offset by align {
+        changed[at].places[position].offset = offset
+        if not exposes(file, changed, at) { return "before {field.name}" }
+      }
+    }
+
+    changed[at].places[position] = placed
+    end = placed.end()
+  }
+
+  none
+}
+
 // Names the first rule that the record's layout breaks, other than that of exposure.
 pub fn fault(file: Declarations, layouts: [Sketch], at: Size) -> Text? {
   (record, laid_out) = (file.records[at], layouts[at])

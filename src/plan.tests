@@ -75,6 +75,41 @@ test "exposures are found just when the audit finds them, and nothing else is re
   }
 }
 
+test "no field could be any earlier, and no record any shorter, and still be safe" {
+  for seed in 0..4000 {
+    file = samples.declarations(u64(seed), has_pins: seed % 2 == 0, scale: samples.tiny)
+    layouts = audit.sketches(repaired(file, as_declared(file)).layouts) catch _ { continue }
+    for at in 0..layouts.size { expect audit.needless_padding(file, layouts, at) == none }
+  }
+}
+
+test "protecting a field that's exact at any address changes no offset and no cost" {
+  var compared = 0
+  for seed in 0..2000 {
+    file = samples.declarations(u64(seed), has_pins: seed % 2 == 0)
+    declared = as_declared(file)
+    var bare = copy file
+    for at, laid_out in declared {
+      for field, placed in laid_out.places {
+        edit written = bare.records[at].fields[field]
+        if written.element is :scalar(_) and placed.member.size < 1 << file.encoding.mantissa {
+          written.is_protected = false
+        }
+      }
+    }
+
+    if bare == file { continue }
+    compared += 1
+    expect is_refused(file) == is_refused(bare)
+    with_protection = repaired(file, declared) catch _ { continue }
+    without = repaired(bare, as_declared(bare))
+    expect audit.sketches(with_protection.layouts) == audit.sketches(without.layouts)
+    expect with_protection.costs == without.costs
+  }
+
+  expect compared > 1000
+}
+
 test "a record that may be reordered is refused only if its pinned fields alone expose something" {
   var refusals = 0
   for seed in 0..3000 {
