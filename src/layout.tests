@@ -28,6 +28,8 @@ test "neighbors share the padding between them" {
 test "a record may fill the address space, and no more" {
   expect place([bare(address_space, 1)], 1).size == address_space
   expect place([bare(address_space, 1), bare(1, 1)], 1) fails :too_large
+  expect place([Slot { ..bare(address_space, 1), after: 1 }], 1) fails :too_large
+  expect place([bare(1, 1), Slot { ..bare(1, 1), before: address_space }], 1) fails :too_large
 }
 
 test "a lost, repeated or altered member is noticed" {

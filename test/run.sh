@@ -27,3 +27,12 @@ expect_text err 'no such file or folder'
 
 expect_exit 0 "$PROGRAM" --help
 expect_text out usage
+
+expect_exit 2 "$PROGRAM" --chek in
+expect_text err chek
+
+# A report that couldn't be written mustn't pass for a whole one.
+if [ -w /dev/full ]; then
+  expect_exit 3 sh -c '"$0" in > /dev/full' "$PROGRAM"
+  expect_text err 'the output is incomplete'
+fi
