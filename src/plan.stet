@@ -6,6 +6,7 @@ import ./layout { Layout, Member, Misfit, Slot }
 import ./limits
 import ./records { Declarations, Record }
 import ./repair { Job, Limit }
+import ./rules
 
 // Each list has an item for each record.
 pub data Repairs { layouts: List<Layout>, costs: List<List<Cost>> }
@@ -30,23 +31,12 @@ pub fn as_declared(declarations: Declarations) -> List<Layout> fails Refusal {
   layouts
 }
 
-// Each of the record's fields is there once, protected if it was declared so, and at any pin.
-pub spec fn is_layout_of(record: Record, laid_out: Layout) -> Bool {
-  laid_out.places.size == record.fields.size and every at, field in record.fields {
-    any placed in laid_out.places {
-      placed.member.field == at
-        and placed.member.is_protected == field.is_protected
-        and placed.offset == (field.pin else placed.offset)
-    }
-  }
-}
-
 // Lays the records out so that none exposes anything. `declared` is from `as_declared`.
 pub fn repaired(declarations: Declarations, declared: [Layout]) -> Repairs fails Refusal {
   claim if succeeds { result.layouts.size == declarations.records.size }
   claim if succeeds {
     every at, laid_out in result.layouts {
-      is_layout_of(declarations.records[at], laid_out)
+      rules.is_layout_of(declarations.records[at], laid_out, result.layouts[..at])
         and exposure.is_safe(declarations.encoding, laid_out)
     }
   }
@@ -61,6 +51,14 @@ fn repaired_within(
   declared: [Layout],
   record_limits: [Limit],
 ) -> Repairs fails Refusal {
+  claim if succeeds { result.layouts.size == declarations.records.size }
+  claim if succeeds {
+    every at, laid_out in result.layouts {
+      rules.is_layout_of(declarations.records[at], laid_out, result.layouts[..at])
+        and exposure.is_safe(declarations.encoding, laid_out)
+    }
+  }
+
   var layouts = List<Layout>(), costs = List<List<Cost>>()
   for at in 0..declarations.records.size {
     job = next_job(declarations, declared, layouts, record_limits[at]) catch misfit {
@@ -97,9 +95,7 @@ pub fn members_of(record: Record, layouts: [Layout]) -> List<Member> fails Misfi
   claim if succeeds { result.size == record.fields.size }
   claim if succeeds {
     every at, member in result {
-      member.field == at
-        and member.is_protected == record.fields[at].is_protected
-        and member.pin == record.fields[at].pin
+      member.field == at and rules.is_member_for(record.fields[at], member, layouts)
     }
   }
 
@@ -111,7 +107,9 @@ pub fn members_of(record: Record, layouts: [Layout]) -> List<Member> fails Misfi
     }
 
     var size: Length = stride
-    for count in field.dimensions {
+    for done, count in field.dimensions {
+      invariant size == stride * rules.element_count(field.dimensions[..done])
+
       product = size.checked_mul(count) else fail :too_large
       size = Length.of(product) else fail :too_large
     }

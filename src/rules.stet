@@ -1,0 +1,51 @@
+// What the claims of plan.stet mean. It's written from NOTES.md, and none of it is built.
+//
+// Wherever there's a list of `layouts`, it has one for each record, in the order of the file.
+import ./bounds { Length }
+import ./layout { Layout, Member }
+import ./records { Element, Field, Record }
+
+// The layout has each of the record's fields once, as it was declared.
+pub spec fn is_layout_of(record: Record, laid_out: Layout, layouts: [Layout]) -> Bool {
+  laid_out.places.size == record.fields.size and every at, field in record.fields {
+    any placed in laid_out.places {
+      placed.member.field == at
+        and is_member_for(field, placed.member, layouts)
+        and placed.offset == (field.pin else placed.offset)
+    }
+  }
+}
+
+pub spec fn is_member_for(field: Field, member: Member, layouts: [Layout]) -> Bool {
+  member.size == size_of(field, layouts)
+    and member.align == align_of(field.element, layouts)
+    and member.pin == field.pin
+    and member.is_protected == field.is_protected
+}
+
+pub spec fn size_of(field: Field, layouts: [Layout]) -> Int {
+  stride_of(field.element, layouts) * element_count(field.dimensions)
+}
+
+pub spec fn element_count(dimensions: [Length]) -> Int {
+  claim result >= 1
+
+  last = dimensions.last() else return 1
+  element_count(dimensions[..dimensions.size - 1]) * last
+}
+
+// This is 0, which no member's size can be, for a record that has no layout.
+pub spec fn stride_of(element: Element, layouts: [Layout]) -> Int {
+  match element {
+    :scalar(:u8 | :i8) => 1
+    :scalar(:u16 | :i16) => 2
+    :scalar(:u32 | :i32 | :f32) => 4
+    :scalar(:u64 | :i64 | :f64 | :ptr) => 8
+    :record(inner) => if inner < layouts.size { layouts[inner].size } else { 0 }
+  }
+}
+
+pub spec fn align_of(element: Element, layouts: [Layout]) -> Int {
+  if element is :record(inner) and inner < layouts.size { return layouts[inner].align }
+  stride_of(element, layouts)
+}
