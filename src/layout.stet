@@ -53,6 +53,11 @@ pub spec fn Layout.holds(self, members: [Member]) -> Bool {
   }
 }
 
+// Whether the fields are in the order declared.
+pub spec fn Layout.is_in_order(self) -> Bool {
+  every at, placed in @places { placed.member.field == at }
+}
+
 // `members` has to be in the order declared.
 pub fn Layout.has_members(self, members: [Member]) -> Bool {
   claim if result { @holds(members) }
@@ -89,7 +94,10 @@ pub type Misfit =
 // Puts the slots one after another, each as early as it can go.
 pub fn place(slots: [Slot], least_align: Alignment) -> Layout fails Misfit {
   require not slots.is_empty()
-  claim if succeeds { result.places.size == slots.size }
+  claim if succeeds {
+    result.places.size == slots.size and result.align % least_align == 0
+  }
+
   claim if succeeds {
     every at, slot in slots { result.places[at].member == slot.member }
   }

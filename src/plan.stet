@@ -16,6 +16,8 @@ pub data Refusal { record: Size, misfit: Misfit }
 
 // Lays the records out as they're written, with no thought for bounds.
 pub fn as_declared(declarations: Declarations) -> List<Layout> fails Refusal {
+  claim if succeeds { rules.are_declared(declarations, result) }
+
   var layouts = List<Layout>()
   for at, record in declarations.records {
     laid_out = layout.place(
@@ -25,14 +27,16 @@ pub fn as_declared(declarations: Declarations) -> List<Layout> fails Refusal {
       fail Refusal { record: at, misfit }
     }
 
+    prove rules.is_as_declared(record, laid_out, layouts)
     layouts.push(laid_out)
   }
 
   layouts
 }
 
-// Lays the records out so that none exposes anything. `declared` is from `as_declared`.
+// Lays the records out so that none exposes anything.
 pub fn repaired(declarations: Declarations, declared: [Layout]) -> Repairs fails Refusal {
+  proved require rules.are_declared(declarations, declared)
   claim if succeeds { result.layouts.size == declarations.records.size }
   claim if succeeds {
     every at, laid_out in result.layouts {
@@ -51,6 +55,7 @@ fn repaired_within(
   declared: [Layout],
   record_limits: [Limit],
 ) -> Repairs fails Refusal {
+  proved require rules.are_declared(declarations, declared)
   claim if succeeds { result.layouts.size == declarations.records.size }
   claim if succeeds {
     every at, laid_out in result.layouts {
@@ -66,6 +71,9 @@ fn repaired_within(
     }
 
     laid_out = job.repair() catch misfit { fail Refusal { record: at, misfit } }
+    prove rules.is_as_declared(declarations.records[at], declared[at], declared[..at])
+    prove job.is_well_formed()
+    prove rules.is_layout_of(declarations.records[at], laid_out, layouts)
     costs.push(cost.share_out(job, laid_out))
     layouts.push(laid_out)
   }

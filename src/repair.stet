@@ -4,6 +4,7 @@ import ./exposure
 import ./layout { Layout, Member, Misfit, Slot }
 import ./packing
 import ./records { Record }
+import ./rules
 
 // What the pins of the records that hold a record ask of it.
 pub data Limit {
@@ -20,10 +21,18 @@ pub data Job {
   limit: Limit,
 }
 
+pub spec fn Job.is_well_formed(self) -> Bool {
+  @declared.is_in_order()
+    and @declared.align % @record.align == 0
+    and every at, member in @members { member.field == at }
+}
+
 pub fn Job.repair(self) -> Layout fails Misfit {
   claim if succeeds {
     result.holds(@members) and exposure.is_safe(@encoding, result)
   }
+
+  claim if succeeds and @is_well_formed() { rules.keeps_attributes(@record, result) }
 
   if @declared.has_members(@members) and exposure.find_all(@encoding, @declared).is_empty() {
     return @declared
@@ -37,6 +46,10 @@ pub fn Job.repair(self) -> Layout fails Misfit {
 
 // Keeps the declared order, unless another is smaller and the record grows or is cramped.
 pub fn Job.arrange(self, slots: [Slot]) -> Layout fails Misfit {
+  claim if succeeds and every at, slot in slots { slot.member.field == at } {
+    rules.keeps_attributes(@record, result)
+  }
+
   if @record.is_ordered { return layout.place(slots, @record.align) }
   in_order = layout.place(slots, @record.align) catch _ { return @reordered(slots) }
   if in_order.size <= @declared.size and not @limit.is_cramped { return in_order }

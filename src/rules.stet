@@ -3,10 +3,16 @@
 // Wherever there's a list of `layouts`, it has one for each record, in the order of the file.
 import ./bounds { Length }
 import ./layout { Layout, Member }
-import ./records { Element, Field, Record }
+import ./records { Declarations, Element, Field, Record }
 
-// The layout has each of the record's fields once, as it was declared.
+// The layout has each of the record's fields once, and keeps all that was declared.
 pub spec fn is_layout_of(record: Record, laid_out: Layout, layouts: [Layout]) -> Bool {
+  opaque
+
+  has_fields(record, laid_out, layouts) and keeps_attributes(record, laid_out)
+}
+
+pub spec fn has_fields(record: Record, laid_out: Layout, layouts: [Layout]) -> Bool {
   laid_out.places.size == record.fields.size and every at, field in record.fields {
     any placed in laid_out.places {
       placed.member.field == at
@@ -14,6 +20,26 @@ pub spec fn is_layout_of(record: Record, laid_out: Layout, layouts: [Layout]) ->
         and placed.offset == (field.pin else placed.offset)
     }
   }
+}
+
+pub spec fn keeps_attributes(record: Record, laid_out: Layout) -> Bool {
+  laid_out.align % record.align == 0 and (not record.is_ordered or laid_out.is_in_order())
+}
+
+// These are the layouts that the file declares, before any repair.
+pub spec fn are_declared(file: Declarations, layouts: [Layout]) -> Bool {
+  layouts.size == file.records.size
+    and every at, laid_out in layouts { is_as_declared(file.records[at], laid_out, layouts[..at]) }
+}
+
+pub spec fn is_as_declared(record: Record, laid_out: Layout, layouts: [Layout]) -> Bool {
+  opaque
+
+  laid_out.places.size == record.fields.size
+    and laid_out.align % record.align == 0
+    and every at, placed in laid_out.places {
+      placed.member.field == at and is_member_for(record.fields[at], placed.member, layouts)
+    }
 }
 
 pub spec fn is_member_for(field: Field, member: Member, layouts: [Layout]) -> Bool {
