@@ -21,15 +21,21 @@ pub spec fn is_field_safe(encoding: Encoding, layout: Layout, at: Int) -> Bool {
   field = layout.places.get(at) else return true
   every record: Offset {
     if field.member.is_protected and record % layout.align == 0 {
-      base = encoding.base(record + field.offset, field.member.size) - record
-      top = encoding.top(record + field.offset, field.member.size) - record
-      0 <= base <= field.offset
-        and field.offset + field.member.size <= top <= layout.size
-        and every other_at, other in layout.places {
-          other_at == at or other.offset + other.member.size <= base or top <= other.offset
-        }
+      is_confined(encoding, layout, at, record)
     }
   }
+}
+
+// The same, for one field, with the record at one address.
+pub spec fn is_confined(encoding: Encoding, layout: Layout, at: Int, record: Int) -> Bool {
+  field = layout.places.get(at) else return false
+  base = encoding.base(record + field.offset, field.member.size) - record
+  top = encoding.top(record + field.offset, field.member.size) - record
+  0 <= base <= field.offset
+    and field.offset + field.member.size <= top <= layout.size
+    and every other_at, other in layout.places {
+      other_at == at or other.offset + other.member.size <= base or top <= other.offset
+    }
 }
 
 // Returns all that a pointer to the field can reach, over every address that the record may have.

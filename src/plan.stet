@@ -42,12 +42,16 @@ pub fn repaired(declarations: Declarations, declared: [Layout]) -> Repairs fails
     every at, laid_out in result.layouts {
       rules.is_layout_of(declarations.records[at], laid_out, result.layouts[..at])
         and exposure.is_safe(declarations.encoding, laid_out)
+        and rules.is_safe_anywhere(declarations, result.layouts, at)
     }
   }
 
-  repaired_within(declarations, declared, limits.for_pins(declarations.records)) catch _ {
+  repairs = repaired_within(declarations, declared, limits.for_pins(declarations.records)) catch _ {
     repaired_within(declarations, declared, limits.tightened(declarations, declared))
   }
+
+  proof rules.every_element_is_safe(declarations, repairs.layouts)
+  repairs
 }
 
 fn repaired_within(

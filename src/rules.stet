@@ -1,7 +1,10 @@
 // What the claims of plan.stet mean. It's written from NOTES.md, and none of it is built.
 //
 // Wherever there's a list of `layouts`, it has one for each record, in the order of the file.
-import ./bounds { Length }
+part proofs/rules
+
+import ./bounds { Length, Offset, address_space }
+import ./exposure
 import ./layout { Layout, Member }
 import ./records { Declarations, Element, Field, Record }
 
@@ -74,4 +77,45 @@ pub spec fn stride_of(element: Element, layouts: [Layout]) -> Int {
 pub spec fn align_of(element: Element, layouts: [Layout]) -> Int {
   if element is :record(inner) and inner < layouts.size { return layouts[inner].align }
   stride_of(element, layouts)
+}
+
+// Wherever the record fits in memory, no pointer to a protected field in it exposes anything.
+pub spec fn is_safe_anywhere(file: Declarations, layouts: [Layout], record: Int) -> Bool {
+  laid_out = layouts.get(record) else return false
+  every address: Offset {
+    if address % laid_out.align == 0 and address + laid_out.size <= address_space {
+      is_safe_throughout(file, layouts, record, address)
+    }
+  }
+}
+
+// With the record at this address, a pointer to one of its protected fields reaches all of that
+// field, no other, and nothing outside the record. The same goes for each element of each field
+// that holds records, however deep. Those lie end to end inside their field, so such a pointer
+// can't reach another element either, or any field of a record further out.
+pub spec fn is_safe_throughout(
+  file: Declarations,
+  layouts: [Layout],
+  record: Int,
+  address: Int,
+) -> Bool {
+  decreases record
+
+  if not (0 <= record < layouts.size and record < file.records.size) { return false }
+  laid_out = layouts[record]
+  every number, field in file.records[record].fields {
+    any at, placed in laid_out.places {
+      placed.member.field == number
+        and (not field.is_protected or exposure.is_confined(file.encoding, laid_out, at, address))
+        and match field.element {
+          :scalar(_) => true
+          :record(inner) => inner < record
+            and placed.member.size == layouts[inner].size * element_count(field.dimensions)
+            and every index in 0..element_count(field.dimensions) {
+              start = address + placed.offset + index * layouts[inner].size
+              is_safe_throughout(file, layouts, inner, start)
+            }
+        }
+    }
+  }
 }
