@@ -18,6 +18,7 @@ data Change { slot: Slot, is_inner: Bool }
 
 // Returns each field's cost, in the order declared. If the record didn't grow, they're all zero.
 pub fn share_out(job: Job, repaired: Layout) -> List<Cost> {
+  claim result.size == job.members.size
   claim result.sum(cost => cost.own + cost.inner) == max(0, repaired.size - job.declared.size)
 
   var costs = List.filled(job.members.size, Cost {})

@@ -37,12 +37,16 @@ pub fn as_declared(declarations: Declarations) -> List<Layout> fails Refusal {
 // Lays the records out so that none exposes anything.
 pub fn repaired(declarations: Declarations, declared: [Layout]) -> Repairs fails Refusal {
   proved require rules.are_declared(declarations, declared)
-  claim if succeeds { result.layouts.size == declarations.records.size }
+  claim if succeeds {
+    result.layouts.size == result.costs.size == declarations.records.size
+  }
+
   claim if succeeds {
     every at, laid_out in result.layouts {
       rules.is_layout_of(declarations.records[at], laid_out, result.layouts[..at])
         and exposure.is_safe(declarations.encoding, laid_out)
         and rules.is_safe_anywhere(declarations, result.layouts, at)
+        and rules.adds_up(result.costs[at], declared[at], laid_out)
     }
   }
 
@@ -60,11 +64,15 @@ fn repaired_within(
   record_limits: [Limit],
 ) -> Repairs fails Refusal {
   proved require rules.are_declared(declarations, declared)
-  claim if succeeds { result.layouts.size == declarations.records.size }
+  claim if succeeds {
+    result.layouts.size == result.costs.size == declarations.records.size
+  }
+
   claim if succeeds {
     every at, laid_out in result.layouts {
       rules.is_layout_of(declarations.records[at], laid_out, result.layouts[..at])
         and exposure.is_safe(declarations.encoding, laid_out)
+        and rules.adds_up(result.costs[at], declared[at], laid_out)
     }
   }
 

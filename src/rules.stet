@@ -4,6 +4,7 @@
 part proofs/rules
 
 import ./bounds { Length, Offset, address_space }
+import ./cost { Cost }
 import ./exposure
 import ./layout { Layout, Member }
 import ./records { Declarations, Element, Field, Record }
@@ -118,4 +119,10 @@ pub spec fn is_safe_throughout(
         }
     }
   }
+}
+
+// There's a cost for each field, and together they come to what the record grew by.
+pub spec fn adds_up(costs: [Cost], declared: Layout, repaired: Layout) -> Bool {
+  costs.size == declared.places.size
+    and costs.sum(cost => cost.own + cost.inner) == max(0, repaired.size - declared.size)
 }
