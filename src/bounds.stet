@@ -4,7 +4,7 @@
 // of two that the pointer's exponent picks. The machine takes the smallest granule for which the
 // count fits in the mantissa, and rounds both ends of the range outward to that granule.
 
-part proofs/bounds
+part proofs/bounds, proofs/worst_case
 
 pub const address_bits = 48
 pub const address_space = 1 << address_bits
@@ -38,6 +38,10 @@ pub spec fn granule_count(address: Int, size: Int, granule: Int) -> Int {
   if granule < 1 { 0 } else { (address + size - 1) / granule - address / granule + 1 }
 }
 
+pub spec fn Encoding.granule(self, address: Int, size: Int) -> Int {
+  1 << @exponent(address, size, 0)
+}
+
 // The first address that a pointer to these bytes may use.
 pub spec fn Encoding.base(self, address: Int, size: Int) -> Int {
   address - address % (1 << @exponent(address, size, 0))
@@ -56,6 +60,27 @@ pub spec fn Encoding.stays_within(self, address: Int, size: Int, reach: Reach) -
     and address + size <= @top(address, size) <= address + size + reach.after
 }
 
+// Whether each of `reach`'s margins is needed, at some address that the record may have.
+pub spec fn Encoding.needs_all(
+  self,
+  offset: Int,
+  size: Int,
+  align: Alignment,
+  reach: Reach,
+) -> Bool {
+  opaque
+
+  starts = any record: Offset {
+    record % align == 0 and @base(record + offset, size) == record + offset - reach.before
+  }
+
+  ends = any record: Offset {
+    record % align == 0 and @top(record + offset, size) == record + offset + size + reach.after
+  }
+
+  starts and ends
+}
+
 // How far a pointer to a field can reach outside it, at worst.
 pub data Reach { granule: Alignment, before: Offset, after: Offset }
 
@@ -68,15 +93,24 @@ pub fn Encoding.reach(self, offset: Offset, size: Length, align: Alignment) -> R
     if record % align == 0 { @stays_within(record + offset, size, result) }
   }
 
+  claim @needs_all(offset, size, align, result)
+  claim if align == address_space { result.granule == @granule(offset, size) }
+
   for exponent in 0..address_bits by @step {
+    invariant are_too_fine(self, offset, size, align, exponent)
+
     reach = reach_with(1 << exponent, offset, size, align)
     if (reach.before + size - 1) >> exponent < (1 << @mantissa) - 1 {
       proof covers_every_address(self, offset, size, align, exponent)
+      proof is_needed(self, offset, size, align, exponent)
       return reach
     }
+
+    proof next_is_too_fine(self, offset, size, align, exponent)
   }
 
   proof covers_every_address(self, offset, size, align, address_bits)
+  proof is_needed(self, offset, size, align, address_bits)
   reach_with(address_space, offset, size, align)
 }
 

@@ -46,7 +46,12 @@ pub fn bounds_of(encoding: Encoding, layout: Layout, placed: Placed) -> Span {
 
 // Returns the exposures in order of offset.
 pub fn find_all(encoding: Encoding, layout: Layout) -> List<Exposure> {
-  claim if result.is_empty() { is_safe(encoding, layout) }
+  claim result.is_empty() == is_safe(encoding, layout)
+  claim every found in result {
+    any at, placed in layout.places {
+      placed.member.field == found.field and not is_field_safe(encoding, layout, at)
+    }
+  }
 
   var exposures = List<Exposure>()
   for at, placed in layout.places {
@@ -61,7 +66,7 @@ pub fn find_all(encoding: Encoding, layout: Layout) -> List<Exposure> {
 // Bounds can't reach anything without passing over a next-door neighbor or an end of the record.
 fn is_exposed(encoding: Encoding, layout: Layout, at: Size) -> Bool {
   require at < layout.places.size
-  claim result or is_field_safe(encoding, layout, at)
+  claim result == not is_field_safe(encoding, layout, at)
 
   places = layout.places[..]
   if not places[at].member.is_protected { return false }
