@@ -58,13 +58,27 @@ pub spec fn Layout.is_in_order(self) -> Bool {
   every at, placed in @places { placed.member.field == at }
 }
 
+// Whether it has these members, in this order.
+pub spec fn Layout.has_just(self, members: [Member]) -> Bool {
+  @places.size == members.size and every at, placed in @places { placed.member == members[at] }
+}
+
 // `members` has to be in the order declared.
 pub fn Layout.has_members(self, members: [Member]) -> Bool {
   claim if result { @holds(members) }
+  claim if @is_in_order() and @has_just(members) { result }
 
   if @places.size != members.size { return false }
   var position = List.filled(members.size, Size(0))
-  for at, placed in @places { position[placed.member.field] = at }
+  for at, placed in @places {
+    invariant position.size == members.size
+    invariant if @is_in_order() {
+      every field in 0..at { position[field] == field }
+    }
+
+    position[placed.member.field] = at
+  }
+
   for field, member in members {
     if @places[position[field]].member != member { return false }
   }

@@ -37,18 +37,15 @@ pub fn as_declared(declarations: Declarations) -> List<Layout> fails Refusal {
 // Lays the records out so that none exposes anything.
 pub fn repaired(declarations: Declarations, declared: [Layout]) -> Repairs fails Refusal {
   proved require rules.are_declared(declarations, declared)
-  claim if succeeds {
-    result.layouts.size == result.costs.size == declarations.records.size
-  }
-
+  claim if succeeds { result.layouts.size == result.costs.size == declared.size }
   claim if succeeds {
     every at, laid_out in result.layouts {
-      rules.is_layout_of(declarations.records[at], laid_out, result.layouts[..at])
-        and exposure.is_safe(declarations.encoding, laid_out)
+      rules.is_repair(declarations, declared, result.layouts[..at], laid_out, result.costs[at])
         and rules.is_safe_anywhere(declarations, result.layouts, at)
-        and rules.adds_up(result.costs[at], declared[at], laid_out)
     }
   }
+
+  claim if rules.expose_nothing(declarations, declared) { succeeds and result.layouts == declared }
 
   repairs = repaired_within(declarations, declared, limits.for_pins(declarations.records)) catch _ {
     repaired_within(declarations, declared, limits.tightened(declarations, declared))
@@ -64,20 +61,19 @@ fn repaired_within(
   record_limits: [Limit],
 ) -> Repairs fails Refusal {
   proved require rules.are_declared(declarations, declared)
-  claim if succeeds {
-    result.layouts.size == result.costs.size == declarations.records.size
-  }
-
+  claim if succeeds { result.layouts.size == result.costs.size == declared.size }
   claim if succeeds {
     every at, laid_out in result.layouts {
-      rules.is_layout_of(declarations.records[at], laid_out, result.layouts[..at])
-        and exposure.is_safe(declarations.encoding, laid_out)
-        and rules.adds_up(result.costs[at], declared[at], laid_out)
+      rules.is_repair(declarations, declared, result.layouts[..at], laid_out, result.costs[at])
     }
   }
 
+  claim if rules.expose_nothing(declarations, declared) { succeeds and result.layouts == declared }
+
   var layouts = List<Layout>(), costs = List<List<Cost>>()
   for at in 0..declarations.records.size {
+    invariant if rules.expose_nothing(declarations, declared) { layouts == declared[..at] }
+
     job = next_job(declarations, declared, layouts, record_limits[at]) catch misfit {
       fail Refusal { record: at, misfit }
     }
@@ -86,7 +82,12 @@ fn repaired_within(
     prove rules.is_as_declared(declarations.records[at], declared[at], declared[..at])
     prove job.is_well_formed()
     prove rules.is_layout_of(declarations.records[at], laid_out, layouts)
+    prove if rules.keeps_shapes(declarations.records[at], declared, layouts) {
+      job.declared.has_just(job.members)
+    }
+
     costs.push(cost.share_out(job, laid_out))
+    prove rules.is_repair(declarations, declared, layouts, laid_out, costs[at])
     layouts.push(laid_out)
   }
 
@@ -112,6 +113,7 @@ pub fn next_job(
 
 // Returns the record's fields in the order declared, given the layouts of the records before it.
 pub fn members_of(record: Record, layouts: [Layout]) -> List<Member> fails Misfit {
+  claim fails == any field in record.fields { rules.size_of(field, layouts) > bounds.address_space }
   claim if succeeds { result.size == record.fields.size }
   claim if succeeds {
     every at, member in result {
@@ -130,6 +132,8 @@ pub fn members_of(record: Record, layouts: [Layout]) -> List<Member> fails Misfi
     for done, count in field.dimensions {
       invariant size == stride * rules.element_count(field.dimensions[..done])
 
+      proof rules.more_counts_are_no_fewer(field.dimensions, done + 1)
+      prove size * count <= rules.size_of(field, layouts)
       product = size.checked_mul(count) else fail :too_large
       size = Length.of(product) else fail :too_large
     }

@@ -33,6 +33,11 @@ pub fn Job.repair(self) -> Layout fails Misfit {
   }
 
   claim if succeeds and @is_well_formed() { rules.keeps_attributes(@record, result) }
+  claim if @is_well_formed()
+      and @declared.has_just(@members)
+      and exposure.is_safe(@encoding, @declared) {
+    succeeds and result == @declared
+  }
 
   if @declared.has_members(@members) and exposure.find_all(@encoding, @declared).is_empty() {
     return @declared

@@ -9,6 +9,27 @@ import ./exposure
 import ./layout { Layout, Member }
 import ./records { Declarations, Element, Field, Record }
 
+// Whether a layout and its costs keep the rules, for the record that comes after those `repaired`.
+pub spec fn is_repair(
+  file: Declarations,
+  declared: [Layout],
+  repaired: [Layout],
+  laid_out: Layout,
+  costs: [Cost],
+) -> Bool {
+  opaque
+
+  record = file.records.get(repaired.size) else return false
+  was = declared.get(repaired.size) else return false
+  needs_no_repair =
+    exposure.is_safe(file.encoding, was) and keeps_shapes(record, declared, repaired)
+
+  is_layout_of(record, laid_out, repaired)
+    and exposure.is_safe(file.encoding, laid_out)
+    and (not needs_no_repair or laid_out == was)
+    and adds_up(costs, was, laid_out)
+}
+
 // The layout has each of the record's fields once, and keeps all that was declared.
 pub spec fn is_layout_of(record: Record, laid_out: Layout, layouts: [Layout]) -> Bool {
   opaque
@@ -125,4 +146,18 @@ pub spec fn is_safe_throughout(
 pub spec fn adds_up(costs: [Cost], declared: Layout, repaired: Layout) -> Bool {
   costs.size == declared.places.size
     and costs.sum(cost => cost.own + cost.inner) == max(0, repaired.size - declared.size)
+}
+
+pub spec fn expose_nothing(file: Declarations, layouts: [Layout]) -> Bool {
+  every laid_out in layouts { exposure.is_safe(file.encoding, laid_out) }
+}
+
+// Whether each record that this one holds has the size and alignment that it was declared with.
+pub spec fn keeps_shapes(record: Record, declared: [Layout], repaired: [Layout]) -> Bool {
+  every field in record.fields { keeps_shape(field.element, declared, repaired) }
+}
+
+pub spec fn keeps_shape(element: Element, declared: [Layout], repaired: [Layout]) -> Bool {
+  stride_of(element, repaired) == stride_of(element, declared)
+    and align_of(element, repaired) == align_of(element, declared)
 }

@@ -48,3 +48,8 @@ proof fn safe_from_the_inside_out(
     safe_from_the_inside_out(file, layouts, inner, address + placed.offset + index * element.size)
   }
 }
+
+pub proof fn more_counts_are_no_fewer(dimensions: [Length], done: Size) {
+  require done <= dimensions.size
+  claim element_count(dimensions[..done]) <= element_count(dimensions)
+}
