@@ -63,6 +63,39 @@ pub spec fn Layout.has_just(self, members: [Member]) -> Bool {
   @places.size == members.size and every at, placed in @places { placed.member == members[at] }
 }
 
+// The padding just before `places[at]`, or at the end of the record if there's no such place.
+pub spec fn Layout.gap(self, at: Int) -> Int {
+  start = if 1 <= at <= @places.size {
+    @places[at - 1].offset + @places[at - 1].member.size
+  } else {
+    0
+  }
+
+  if 0 <= at < @places.size { @places[at].offset - start } else { @size - start }
+}
+
+// Whether each slot is aligned, and there's no more padding or alignment than the slots ask for.
+pub spec fn Layout.is_tight(self, slots: [Slot], least_align: Int) -> Bool {
+  last = slots.last() else return false
+  @places.size == slots.size
+    and (@align == least_align or any slot in slots { slot.align == @align })
+    and @gap(slots.size) < last.after + @align
+    and every at, slot in slots { slot.align <= @align and is_earliest(@places, slots, at) }
+}
+
+spec fn is_earliest(places: [Placed], slots: [Slot], at: Int) -> Bool {
+  slot = slots.get(at) else return false
+  placed = places.get(at) else return false
+  start: Int = if at == 0 {
+    slot.before
+  } else {
+    places[at - 1].offset + places[at - 1].member.size + max(slots[at - 1].after, slot.before)
+  }
+
+  slot.member.pin is not none
+    or (placed.offset % slot.align == 0 and placed.offset < start + slot.align)
+}
+
 // `members` has to be in the order declared.
 pub fn Layout.has_members(self, members: [Member]) -> Bool {
   claim if result { @holds(members) }
@@ -116,6 +149,8 @@ pub fn place(slots: [Slot], least_align: Alignment) -> Layout fails Misfit {
     every at, slot in slots { result.places[at].member == slot.member }
   }
 
+  claim if succeeds { result.is_tight(slots, least_align) }
+
   var places = List<Placed>(), align = least_align
   places.reserve(slots.size)
 
@@ -124,6 +159,13 @@ pub fn place(slots: [Slot], least_align: Alignment) -> Layout fails Misfit {
   for at, slot in slots {
     invariant places.size == at and bytes_end <= padding_end
     invariant every placed in places { placed.is_in_place(align) and placed.end() <= bytes_end }
+    invariant align == least_align or any done in 0..at { slots[done].align == align }
+    invariant every done in 0..at {
+      slots[done].align <= align and is_earliest(places, slots, done)
+    }
+
+    invariant bytes_end == if at == 0 { 0 } else { places[at - 1].end() }
+    invariant padding_end == bytes_end + if at == 0 { 0 } else { slots[at - 1].after }
 
     offset = offset_for(slot, max(padding_end, bytes_end + slot.before))
     padding_end = Offset.of(offset + slot.member.size + slot.after) else fail :too_large
@@ -139,6 +181,9 @@ pub fn place(slots: [Slot], least_align: Alignment) -> Layout fails Misfit {
 fn offset_for(slot: Slot, earliest: Size) -> Offset fails Misfit {
   claim if succeeds { result >= earliest and result % slot.member.align == 0 }
   claim if succeeds and slot.member.pin is some(pin) { result == pin }
+  claim if succeeds and slot.member.pin is none {
+    result % slot.align == 0 and result < earliest + slot.align
+  }
 
   pin = slot.member.pin else return Offset.of(align_up(earliest, slot.align)) else fail :too_large
   if pin & (slot.member.align - 1) != 0 { fail :pin_misaligned(slot.member, pin) }

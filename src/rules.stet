@@ -62,8 +62,19 @@ pub spec fn is_as_declared(record: Record, laid_out: Layout, layouts: [Layout]) 
 
   laid_out.places.size == record.fields.size
     and laid_out.align % record.align == 0
+    and is_as_in_c(laid_out, record.align)
     and every at, placed in laid_out.places {
       placed.member.field == at and is_member_for(record.fields[at], placed.member, layouts)
+    }
+}
+
+// There's no padding or alignment beyond what the types, the pins and a declared `align` call for.
+pub spec fn is_as_in_c(laid_out: Layout, least_align: Int) -> Bool {
+  (laid_out.align == least_align
+      or any placed in laid_out.places { placed.member.align == laid_out.align })
+    and laid_out.gap(laid_out.places.size) < laid_out.align
+    and every at, placed in laid_out.places {
+      placed.member.pin is not none or laid_out.gap(at) < placed.member.align
     }
 }
 
