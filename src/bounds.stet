@@ -4,7 +4,7 @@
 // of two that the pointer's exponent picks. The machine takes the smallest granule for which the
 // count fits in the mantissa, and rounds both ends of the range outward to that granule.
 
-part proofs/bounds, proofs/worst_case
+part proofs/bounds, proofs/exactness, proofs/worst_case
 
 pub const address_bits = 48
 pub const address_space = 1 << address_bits
@@ -54,6 +54,18 @@ pub spec fn Encoding.top(self, address: Int, size: Int) -> Int {
   last - last % granule + granule
 }
 
+// Whether a pointer to a field reaches just that field, at every address that its record may have.
+pub spec fn Encoding.is_exact(self, offset: Int, size: Int, align: Alignment) -> Bool {
+  opaque
+
+  every record: Offset {
+    if record % align == 0 {
+      @base(record + offset, size) == record + offset
+        and @top(record + offset, size) == record + offset + size
+    }
+  }
+}
+
 // Whether a pointer to these bytes reaches all of them, and no more than `reach` says.
 pub spec fn Encoding.stays_within(self, address: Int, size: Int, reach: Reach) -> Bool {
   address - reach.before <= @base(address, size) <= address
@@ -94,6 +106,7 @@ pub fn Encoding.reach(self, offset: Offset, size: Length, align: Alignment) -> R
   }
 
   claim @needs_all(offset, size, align, result)
+  claim result.is_exact() == @is_exact(offset, size, align)
   claim if align == address_space { result.granule == @granule(offset, size) }
 
   for exponent in 0..address_bits by @step {

@@ -70,10 +70,17 @@ fn Job.reordered(self, slots: [Slot]) -> Layout fails Misfit {
 // field can't be aligned, so only its record is, and it's padded in front too. If the record
 // can't be aligned that far, there's padding for wherever the granules may fall.
 pub fn Job.slot_for(self, member: Member) -> Slot {
+  claim result.member == member and rules.is_frugal(@encoding, @declared, result)
+
   if not member.is_protected { return Slot.bare(member) }
   offset = member.pin else 0
   most_align = max(@limit.most_align, @declared.align)  // No limit takes away what it had.
   align = max(member.align, min(@encoding.granule_at(offset, member.size), most_align))
   reach = @encoding.reach(offset, member.size, align)
+  if @declared.places.get(member.field) is some(was) {
+    proof bounds.exact_just_when_aligned(@encoding, was.offset, member.size, @declared.align)
+  }
+
+  proof bounds.exact_just_when_aligned(@encoding, offset, member.size, align)
   Slot { member, align, before: reach.before, after: reach.after }
 }

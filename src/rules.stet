@@ -3,10 +3,10 @@
 // Wherever there's a list of `layouts`, it has one for each record, in the order of the file.
 part proofs/rules
 
-import ./bounds { Length, Offset, address_space }
+import ./bounds { Encoding, Length, Offset, address_space }
 import ./cost { Cost }
 import ./exposure
-import ./layout { Layout, Member }
+import ./layout { Layout, Member, Slot }
 import ./records { Declarations, Element, Field, Record }
 
 // Whether a layout and its costs keep the rules, for the record that comes after those `repaired`.
@@ -171,4 +171,34 @@ pub spec fn keeps_shapes(record: Record, declared: [Layout], repaired: [Layout])
 pub spec fn keeps_shape(element: Element, declared: [Layout], repaired: [Layout]) -> Bool {
   stride_of(element, repaired) == stride_of(element, declared)
     and align_of(element, repaired) == align_of(element, declared)
+}
+
+// Whether the field is protected, its bounds were exact as declared, and it's still that size.
+pub spec fn was_exact(encoding: Encoding, declared: Layout, member: Member) -> Bool {
+  was = declared.places.get(member.field) else return false
+  member.is_protected
+    and member.size == was.member.size
+    and member.pin == was.member.pin
+    and encoding.is_exact(was.offset, was.member.size, declared.align)
+}
+
+pub spec fn needs_no_padding(encoding: Encoding, declared: Layout, member: Member) -> Bool {
+  not member.is_protected or was_exact(encoding, declared, member)
+}
+
+// What a field's offset has to be a multiple of. One that was exact was aligned to this already.
+pub spec fn own_align(encoding: Encoding, member: Member) -> Int {
+  if not member.is_protected { return member.align }
+  max(member.align, encoding.granule(member.pin else 0, member.size))
+}
+
+// Whether the slot asks for nothing that a field which needs no padding didn't have as declared.
+pub spec fn is_frugal(encoding: Encoding, declared: Layout, slot: Slot) -> Bool {
+  opaque
+
+  align = own_align(encoding, slot.member)
+  if not needs_no_padding(encoding, declared, slot.member) { return slot.align <= align }
+  slot.before == 0
+    and slot.after == 0
+    and slot.align == align <= max(slot.member.align, declared.align)
 }
