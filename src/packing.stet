@@ -19,6 +19,10 @@ type Packer {
 
 // The pinned slots have to come in order of offset.
 pub fn reorder(slots: [Slot]) -> List<Slot> fails Misfit {
+  claim if succeeds {
+    every slot in result { slots.has(slot) }
+  }
+
   var packer = Packer { slots }, loose = List<Size>()
   for at, slot in slots {
     if slot.member.pin is some(pin) { packer.put(at, pin) } else { loose.push(at) }

@@ -24,6 +24,7 @@ pub data Job {
 pub spec fn Job.is_well_formed(self) -> Bool {
   @declared.is_in_order()
     and @declared.align % @record.align == 0
+    and rules.is_as_in_c(@declared, @record.align)
     and every at, member in @members { member.field == at }
 }
 
@@ -32,7 +33,11 @@ pub fn Job.repair(self) -> Layout fails Misfit {
     result.holds(@members) and exposure.is_safe(@encoding, result)
   }
 
-  claim if succeeds and @is_well_formed() { rules.keeps_attributes(@record, result) }
+  claim if succeeds and @is_well_formed() {
+    rules.keeps_attributes(@record, result)
+      and rules.spares_exact_fields(@encoding, @declared, result)
+  }
+
   claim if @is_well_formed()
       and @declared.has_just(@members)
       and exposure.is_safe(@encoding, @declared) {
@@ -40,6 +45,7 @@ pub fn Job.repair(self) -> Layout fails Misfit {
   }
 
   if @declared.has_members(@members) and exposure.find_all(@encoding, @declared).is_empty() {
+    proof rules.no_change_spares_exact_fields(@encoding, @declared, @record.align)
     return @declared
   }
 
@@ -55,15 +61,35 @@ pub fn Job.arrange(self, slots: [Slot]) -> Layout fails Misfit {
     rules.keeps_attributes(@record, result)
   }
 
-  if @record.is_ordered { return layout.place(slots, @record.align) }
-  in_order = layout.place(slots, @record.align) catch _ { return @reordered(slots) }
+  claim if succeeds and @are_frugal(slots) {
+    rules.spares_exact_fields(@encoding, @declared, result)
+  }
+
+  if @record.is_ordered { return @place(slots) }
+  in_order = @place(slots) catch _ { return @reordered(slots) }
   if in_order.size <= @declared.size and not @limit.is_cramped { return in_order }
   reordered = @reordered(slots) catch _ { return in_order }
   if reordered.size < in_order.size { reordered } else { in_order }
 }
 
-fn Job.reordered(self, slots: [Slot]) -> Layout fails Misfit {
-  layout.place(packing.reorder(slots), @record.align)
+fn Job.reordered(self, slots: [Slot]) -> Layout fails Misfit { @place(packing.reorder(slots)) }
+
+fn Job.place(self, slots: [Slot]) -> Layout fails Misfit {
+  claim if succeeds and @are_frugal(slots) {
+    rules.spares_exact_fields(@encoding, @declared, result)
+  }
+
+  laid_out = layout.place(slots, @record.align)
+  prove if @are_frugal(slots) { rules.spares_exact_fields(@encoding, @declared, laid_out) } by {
+    rules.frugal_slots_spare_exact_fields(@encoding, @declared, slots, @record.align, laid_out)
+  }
+
+  laid_out
+}
+
+pub spec fn Job.are_frugal(self, slots: [Slot]) -> Bool {
+  @record.align <= @declared.align
+    and every slot in slots { rules.is_frugal(@encoding, @declared, slot) }
 }
 
 // A protected field is aligned to its granule, and padded to the end of its last one. A pinned

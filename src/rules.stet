@@ -3,7 +3,7 @@
 // Wherever there's a list of `layouts`, it has one for each record, in the order of the file.
 part proofs/rules
 
-import ./bounds { Encoding, Length, Offset, address_space }
+import ./bounds { Alignment, Encoding, Length, Offset, address_space }
 import ./cost { Cost }
 import ./exposure
 import ./layout { Layout, Member, Slot }
@@ -27,6 +27,7 @@ pub spec fn is_repair(
   is_layout_of(record, laid_out, repaired)
     and exposure.is_safe(file.encoding, laid_out)
     and (not needs_no_repair or laid_out == was)
+    and spares_exact_fields(file.encoding, was, laid_out)
     and adds_up(costs, was, laid_out)
 }
 
@@ -171,6 +172,39 @@ pub spec fn keeps_shapes(record: Record, declared: [Layout], repaired: [Layout])
 pub spec fn keeps_shape(element: Element, declared: [Layout], repaired: [Layout]) -> Bool {
   stride_of(element, repaired) == stride_of(element, declared)
     and align_of(element, repaired) == align_of(element, declared)
+}
+
+// Each field that was exact still is, and nothing was added to the record on its account.
+pub spec fn spares_exact_fields(encoding: Encoding, declared: Layout, laid_out: Layout) -> Bool {
+  opaque
+
+  is_align_needed(encoding, declared, laid_out) and every at, placed in laid_out.places {
+    is_snug(encoding, declared, laid_out, at)
+      and (not was_exact(encoding, declared, placed.member)
+        or encoding.is_exact(placed.offset, placed.member.size, laid_out.align))
+  }
+}
+
+// If the record is aligned further than it was, that's for a field's type or for an inexact field.
+spec fn is_align_needed(encoding: Encoding, declared: Layout, laid_out: Layout) -> Bool {
+  laid_out.align <= declared.align or any placed in laid_out.places {
+    is_inexact = not needs_no_padding(encoding, declared, placed.member)
+    laid_out.align
+      <= if is_inexact { own_align(encoding, placed.member) } else { placed.member.align }
+  }
+}
+
+// Between two fields that need no padding, or one and an end of the record, there's only what it
+// takes to reach a pin or the next aligned offset.
+spec fn is_snug(encoding: Encoding, declared: Layout, laid_out: Layout, at: Int) -> Bool {
+  placed = laid_out.places.get(at) else return false
+  if not needs_no_padding(encoding, declared, placed.member) { return true }
+  if at + 1 == laid_out.places.size and laid_out.gap(at + 1) >= laid_out.align { return false }
+  if at > 0 and not needs_no_padding(encoding, declared, laid_out.places[at - 1].member) {
+    return true
+  }
+
+  placed.member.pin is not none or laid_out.gap(at) < own_align(encoding, placed.member)
 }
 
 // Whether the field is protected, its bounds were exact as declared, and it's still that size.

@@ -53,3 +53,62 @@ pub proof fn more_counts_are_no_fewer(dimensions: [Length], done: Size) {
   require done <= dimensions.size
   claim element_count(dimensions[..done]) <= element_count(dimensions)
 }
+
+pub proof fn frugal_slots_spare_exact_fields(
+  encoding: Encoding,
+  declared: Layout,
+  slots: [Slot],
+  least_align: Int,
+  laid_out: Layout,
+) {
+  require laid_out.is_tight(slots, least_align), least_align <= declared.align
+  require every at, slot in slots {
+    laid_out.places[at].member == slot.member and is_frugal(encoding, declared, slot)
+  }
+
+  claim spares_exact_fields(encoding, declared, laid_out)
+
+  prove is_align_needed(encoding, declared, laid_out)
+  prove every at in 0..slots.size { is_snug(encoding, declared, laid_out, at) }
+  prove every at, placed in laid_out.places {
+    if was_exact(encoding, declared, placed.member) {
+      encoding.is_exact(placed.offset, placed.member.size, laid_out.align)
+    }
+  } by {
+    stays_exact(encoding, declared, slots[at], placed.offset, laid_out.align)
+  }
+}
+
+proof fn stays_exact(
+  encoding: Encoding,
+  declared: Layout,
+  slot: Slot,
+  offset: Offset,
+  align: Alignment,
+) {
+  require is_frugal(encoding, declared, slot),
+    was_exact(encoding, declared, slot.member),
+    slot.align <= align
+  require if slot.member.pin is some(pin) { offset == pin } else { offset % slot.align == 0 }
+  claim encoding.is_exact(offset, slot.member.size, align)
+
+  was = declared.places[slot.member.field]
+  granule = encoding.granule(0, slot.member.size)
+  bounds.exact_just_when_aligned(encoding, was.offset, slot.member.size, declared.align)
+  prove was.offset % granule == 0
+  prove if slot.member.pin is not none { offset == was.offset }
+  prove granule <= slot.align
+  if slot.member.pin is none { is_aligned_to_less(offset, granule, slot.align) }
+  bounds.exact_just_when_aligned(encoding, offset, slot.member.size, align)
+}
+
+proof fn is_aligned_to_less(offset: Offset, fine: Alignment, coarse: Alignment) {
+  require fine <= coarse, offset % coarse == 0
+  claim offset % fine == 0
+}
+
+pub proof fn no_change_spares_exact_fields(encoding: Encoding, declared: Layout, least_align: Int) {
+  claim if declared.is_in_order() and is_as_in_c(declared, least_align) {
+    spares_exact_fields(encoding, declared, declared)
+  }
+}
