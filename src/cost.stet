@@ -8,6 +8,7 @@ import ./exposure
 import ./layout { Layout, Slot, align_up }
 import ./packing { footprint }
 import ./repair { Job }
+import ./rules
 
 pub data Cost {
   own: Size = 0,    // For protecting this field.
@@ -16,10 +17,23 @@ pub data Cost {
 
 data Change { slot: Slot, is_inner: Bool }
 
+// Whether the field was exposed, or for an inner cost, whether its inner record changed.
+pub spec fn may_pay(job: Job, field: Int, is_inner: Bool) -> Bool {
+  member = job.members.get(field) else return false
+  was = job.declared.places.get(field) else return false
+  if is_inner { member != was.member } else { rules.was_exposed(job.encoding, job.declared, field) }
+}
+
 // Returns each field's cost, in the order declared. If the record didn't grow, they're all zero.
 pub fn share_out(job: Job, repaired: Layout) -> List<Cost> {
   claim result.size == job.members.size
   claim result.sum(cost => cost.own + cost.inner) == max(0, repaired.size - job.declared.size)
+  claim if job.is_well_formed() {
+    every field, cost in result {
+      (cost.own == 0 or may_pay(job, field, false))
+        and (cost.inner == 0 or may_pay(job, field, true))
+    }
+  }
 
   var costs = List.filled(job.members.size, Cost {})
   if repaired.size <= job.declared.size { return costs }
@@ -51,9 +65,26 @@ pub fn share_out(job: Job, repaired: Layout) -> List<Cost> {
 // Returns the slots of the declared record, and the changes that turn them into the repaired one's.
 // A field that exposed nothing is protected from the start, so it's never charged for that.
 fn changes_of(job: Job) -> (List<Slot>, List<Change>) {
+  claim if job.is_well_formed() {
+    every change in result.1 { may_pay(job, change.slot.member.field, change.is_inner) }
+  }
+
   exposed = Set.of(exposure.find_all(job.encoding, job.declared).map(found => found.field))
   var start = List<Slot>(), inner = List<Change>(), own = List<Change>()
+  proof rules.exact_is_safe(job.encoding, job.declared)
+  prove if job.is_well_formed() {
+    every field in exposed { rules.was_exposed(job.encoding, job.declared, field) }
+  }
+
   for field, member in job.members {
+    invariant if job.is_well_formed() {
+      every change in inner { may_pay(job, change.slot.member.field, change.is_inner) }
+    }
+
+    invariant if job.is_well_formed() {
+      every change in own { may_pay(job, change.slot.member.field, change.is_inner) }
+    }
+
     declared = job.declared.places[field].member
     is_exposed = exposed.has(field)
     start.push(if is_exposed { Slot.bare(declared) } else { job.slot_for(declared) })

@@ -74,24 +74,62 @@ fn repaired_within(
   for at in 0..declarations.records.size {
     invariant if rules.expose_nothing(declarations, declared) { layouts == declared[..at] }
 
-    job = next_job(declarations, declared, layouts, record_limits[at]) catch misfit {
+    (laid_out, its_costs) = repair_next(
+      declarations,
+      declared,
+      layouts,
+      record_limits[at],
+    ) catch misfit {
       fail Refusal { record: at, misfit }
     }
 
-    laid_out = job.repair() catch misfit { fail Refusal { record: at, misfit } }
-    prove rules.is_as_declared(declarations.records[at], declared[at], declared[..at])
-    prove job.is_well_formed()
-    prove rules.is_layout_of(declarations.records[at], laid_out, layouts)
-    prove if rules.keeps_shapes(declarations.records[at], declared, layouts) {
-      job.declared.has_just(job.members)
-    }
-
-    costs.push(cost.share_out(job, laid_out))
-    prove rules.is_repair(declarations, declared, layouts, laid_out, costs[at])
     layouts.push(laid_out)
+    costs.push(its_costs)
   }
 
   Repairs { layouts, costs }
+}
+
+// Repairs the record that comes after those in `layouts`, and shares out its growth.
+fn repair_next(
+  declarations: Declarations,
+  declared: [Layout],
+  layouts: [Layout],
+  limit: Limit,
+) -> (Layout, List<Cost>) fails Misfit {
+  spec at = layouts.size
+
+  proved require rules.are_declared(declarations, declared) and at < declared.size
+  claim if succeeds {
+    rules.is_repair(declarations, declared, layouts, result.0, result.1)
+  }
+
+  claim if layouts == declared[..at] and exposure.is_safe(declarations.encoding, declared[at]) {
+    succeeds and result.0 == declared[at]
+  }
+
+  spec record = declarations.records[at]
+  prove rules.is_as_declared(record, declared[at], declared[..at])
+  job = next_job(declarations, declared, layouts, limit)
+  prove job.is_well_formed()
+  prove every number, field in record.fields {
+    if rules.keeps_shape(field.element, declared, layouts) {
+      job.members[number] == declared[at].places[number].member
+    }
+  }
+
+  laid_out = job.repair()
+  prove rules.is_layout_of(record, laid_out, layouts)
+  costs = cost.share_out(job, laid_out)
+  prove rules.charges_only_causes(
+    declarations.encoding,
+    record,
+    declared[at],
+    declared,
+    layouts,
+    costs,
+  )
+  (laid_out, costs)
 }
 
 // Returns the job of repairing the record that comes after those in `layouts`.

@@ -29,6 +29,7 @@ pub spec fn is_repair(
     and (not needs_no_repair or laid_out == was)
     and spares_exact_fields(file.encoding, was, laid_out)
     and adds_up(costs, was, laid_out)
+    and charges_only_causes(file.encoding, record, was, declared, repaired, costs)
 }
 
 // The layout has each of the record's fields once, and keeps all that was declared.
@@ -158,6 +159,32 @@ pub spec fn is_safe_throughout(
 pub spec fn adds_up(costs: [Cost], declared: Layout, repaired: Layout) -> Bool {
   costs.size == declared.places.size
     and costs.sum(cost => cost.own + cost.inner) == max(0, repaired.size - declared.size)
+}
+
+// A field pays for itself only if it was exposed, and for its inner record only if that changed.
+pub spec fn charges_only_causes(
+  encoding: Encoding,
+  record: Record,
+  was: Layout,
+  declared: [Layout],
+  repaired: [Layout],
+  costs: [Cost],
+) -> Bool {
+  opaque
+
+  costs.size == record.fields.size and every at, field in record.fields {
+    (costs[at].own == 0 or was_exposed(encoding, was, at))
+      and (costs[at].inner == 0 or not keeps_shape(field.element, declared, repaired))
+  }
+}
+
+// A field with exact bounds is always safe. This says so, as that's the rule's own word.
+pub spec fn was_exposed(encoding: Encoding, declared: Layout, at: Int) -> Bool {
+  opaque
+
+  placed = declared.places.get(at) else return false
+  not exposure.is_field_safe(encoding, declared, at)
+    and not encoding.is_exact(placed.offset, placed.member.size, declared.align)
 }
 
 pub spec fn expose_nothing(file: Declarations, layouts: [Layout]) -> Bool {

@@ -112,3 +112,9 @@ pub proof fn no_change_spares_exact_fields(encoding: Encoding, declared: Layout,
     spares_exact_fields(encoding, declared, declared)
   }
 }
+
+pub proof fn exact_is_safe(encoding: Encoding, declared: Layout) {
+  claim every at in 0..declared.places.size {
+    was_exposed(encoding, declared, at) == not exposure.is_field_safe(encoding, declared, at)
+  }
+}
