@@ -10,6 +10,7 @@ pub const address_bits = 48
 pub const address_space = 1 << address_bits
 
 pub type Offset = Int where 0 <= it <= address_space
+pub type Start = Int where 0 <= it <= 2 * address_space  // A record's address, plus an Offset.
 pub type Length = Int where 1 <= it <= address_space
 pub type Alignment = Int where 1 <= it <= address_space and it.is_power_of_two()
 
@@ -101,7 +102,7 @@ pub fn Reach.is_exact(self) -> Bool { @before == 0 and @after == 0 }
 // Returns the reach of `size` bytes at `offset` in a record that may be at any multiple of `align`.
 // Some address gives each margin, though one address may not give both.
 pub fn Encoding.reach(self, offset: Offset, size: Length, align: Alignment) -> Reach {
-  claim every record: Offset {
+  claim every record: Start {
     if record % align == 0 { @stays_within(record + offset, size, result) }
   }
 

@@ -74,12 +74,12 @@ pub spec fn Layout.gap(self, at: Int) -> Int {
   if 0 <= at < @places.size { @places[at].offset - start } else { @size - start }
 }
 
-// Whether each slot is aligned, and there's no more padding or alignment than the slots ask for.
+// Whether each slot has the padding and alignment that it asks for, and there's no more than that.
 pub spec fn Layout.is_tight(self, slots: [Slot], least_align: Int) -> Bool {
   last = slots.last() else return false
   @places.size == slots.size
     and (@align == least_align or any slot in slots { slot.align == @align })
-    and @gap(slots.size) < last.after + @align
+    and last.after <= @gap(slots.size) < last.after + @align
     and every at, slot in slots { slot.align <= @align and is_earliest(@places, slots, at) }
 }
 
@@ -92,6 +92,7 @@ spec fn is_earliest(places: [Placed], slots: [Slot], at: Int) -> Bool {
     places[at - 1].offset + places[at - 1].member.size + max(slots[at - 1].after, slot.before)
   }
 
+  if placed.offset < start { return false }
   slot.member.pin is not none
     or (placed.offset % slot.align == 0 and placed.offset < start + slot.align)
 }

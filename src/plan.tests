@@ -149,8 +149,7 @@ fn is_refused(file: Declarations) -> Bool {
 
 data Huge { power: bounds.Mantissa, less: u8, is_protected: Bool, pin: bounds.Offset? }
 
-// The audit would take too long at these sizes, but each repair checks itself, and panics if it's
-// wrong.
+// The audit's search for exposures would take too long at these sizes, so this uses the program's.
 test "sizes up to the whole address space are repaired or refused" (
   encoding: bounds.Encoding,
   first: Huge,
@@ -171,6 +170,8 @@ test "sizes up to the whole address space are repaired or refused" (
     records: [Record { name: "A", fields, is_ordered }, Record { name: "B", fields: [holder] }],
   }
 
-  layouts = audit.sketches(repaired(file, as_declared(file)).layouts) catch _ { return }
+  repairs = repaired(file, as_declared(file)) catch _ { return }
+  expect repairs.layouts.all(laid_out => exposure.find_all(encoding, laid_out).is_empty())
+  layouts = audit.sketches(repairs.layouts)
   expect audit.fault(file, layouts, 0) == none and audit.fault(file, layouts, 1) == none
 }

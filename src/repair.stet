@@ -51,7 +51,6 @@ pub fn Job.repair(self) -> Layout fails Misfit {
 
   repaired = @arrange(@members.map(member => @slot_for(member)))
   if not repaired.has_members(@members) { panic("a repair lost a field") }
-  if not exposure.find_all(@encoding, repaired).is_empty() { panic("a repair left an exposure") }
   repaired
 }
 
@@ -61,6 +60,7 @@ pub fn Job.arrange(self, slots: [Slot]) -> Layout fails Misfit {
     rules.keeps_attributes(@record, result)
   }
 
+  claim if succeeds and @are_roomy(slots) { exposure.is_safe(@encoding, result) }
   claim if succeeds and @are_frugal(slots) {
     rules.spares_exact_fields(@encoding, @declared, result)
   }
@@ -75,16 +75,25 @@ pub fn Job.arrange(self, slots: [Slot]) -> Layout fails Misfit {
 fn Job.reordered(self, slots: [Slot]) -> Layout fails Misfit { @place(packing.reorder(slots)) }
 
 fn Job.place(self, slots: [Slot]) -> Layout fails Misfit {
+  claim if succeeds and @are_roomy(slots) { exposure.is_safe(@encoding, result) }
   claim if succeeds and @are_frugal(slots) {
     rules.spares_exact_fields(@encoding, @declared, result)
   }
 
   laid_out = layout.place(slots, @record.align)
+  prove if @are_roomy(slots) { exposure.is_safe(@encoding, laid_out) } by {
+    rules.roomy_slots_are_safe(@encoding, slots, @record.align, laid_out)
+  }
+
   prove if @are_frugal(slots) { rules.spares_exact_fields(@encoding, @declared, laid_out) } by {
     rules.frugal_slots_spare_exact_fields(@encoding, @declared, slots, @record.align, laid_out)
   }
 
   laid_out
+}
+
+pub spec fn Job.are_roomy(self, slots: [Slot]) -> Bool {
+  every slot in slots { rules.is_roomy(@encoding, slot) }
 }
 
 pub spec fn Job.are_frugal(self, slots: [Slot]) -> Bool {
@@ -96,7 +105,8 @@ pub spec fn Job.are_frugal(self, slots: [Slot]) -> Bool {
 // field can't be aligned, so only its record is, and it's padded in front too. If the record
 // can't be aligned that far, there's padding for wherever the granules may fall.
 pub fn Job.slot_for(self, member: Member) -> Slot {
-  claim result.member == member and rules.is_frugal(@encoding, @declared, result)
+  claim result.member == member
+  claim rules.is_roomy(@encoding, result) and rules.is_frugal(@encoding, @declared, result)
 
   if not member.is_protected { return Slot.bare(member) }
   offset = member.pin else 0

@@ -3,7 +3,7 @@
 // Wherever there's a list of `layouts`, it has one for each record, in the order of the file.
 part proofs/rules
 
-import ./bounds { Alignment, Encoding, Length, Offset, address_space }
+import ./bounds { Alignment, Encoding, Length, Offset, Reach, Start, address_space }
 import ./cost { Cost }
 import ./exposure
 import ./layout { Layout, Member, Slot }
@@ -251,6 +251,18 @@ pub spec fn needs_no_padding(encoding: Encoding, declared: Layout, member: Membe
 pub spec fn own_align(encoding: Encoding, member: Member) -> Int {
   if not member.is_protected { return member.align }
   max(member.align, encoding.granule(member.pin else 0, member.size))
+}
+
+// Whether a protected field's bounds stay in its slot's padding, wherever the slot may be put.
+pub spec fn is_roomy(encoding: Encoding, slot: Slot) -> Bool {
+  opaque
+
+  room = Reach { granule: slot.align, before: slot.before, after: slot.after }
+  every start: Start {
+    if slot.member.is_protected and start % slot.align == 0 {
+      encoding.stays_within(start + (slot.member.pin else 0), slot.member.size, room)
+    }
+  }
 }
 
 // Whether the slot asks for nothing that a field which needs no padding didn't have as declared.

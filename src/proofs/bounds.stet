@@ -18,7 +18,7 @@ proof fn covers_every_address(
   require exponent == address_bits
     or (reach.before + size - 1) >> exponent < (1 << encoding.mantissa) - 1
 
-  claim every record: Offset {
+  claim every record: Start {
     if record % align == 0 { encoding.stays_within(record + offset, size, reach) }
   } by {
     covers_one_address(encoding, record, offset, size, align, exponent)
@@ -27,7 +27,7 @@ proof fn covers_every_address(
 
 proof fn covers_one_address(
   encoding: Encoding,
-  record: Offset,
+  record: Start,
   offset: Offset,
   size: Length,
   align: Alignment,
@@ -52,7 +52,7 @@ proof fn covers_one_address(
   finer_rounds_less(address + size - 1, encoding.exponent(address, size, 0), exponent)
 }
 
-proof fn low_bits_are_fixed(record: Offset, offset: Address, align: Alignment, granule: Alignment) {
+proof fn low_bits_are_fixed(record: Start, offset: Address, align: Alignment, granule: Alignment) {
   spec fixed = min(granule, align)
 
   require record % align == 0

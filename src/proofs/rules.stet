@@ -54,6 +54,59 @@ pub proof fn more_counts_are_no_fewer(dimensions: [Length], done: Size) {
   claim element_count(dimensions[..done]) <= element_count(dimensions)
 }
 
+pub proof fn roomy_slots_are_safe(
+  encoding: Encoding,
+  slots: [Slot],
+  least_align: Int,
+  laid_out: Layout,
+) {
+  require laid_out.is_tight(slots, least_align)
+  require every at, slot in slots {
+    laid_out.places[at].member == slot.member and is_roomy(encoding, slot)
+  }
+
+  claim exposure.is_safe(encoding, laid_out)
+
+  prove every at, slot in slots {
+    every record: Offset {
+      if slot.member.is_protected and record % laid_out.align == 0 {
+        exposure.is_confined(encoding, laid_out, at, record)
+      }
+    }
+  } by {
+    prove slot.before <= laid_out.gap(at) and slot.after <= laid_out.gap(at + 1)
+    stays_in_its_slot(encoding, slot, record, laid_out.places[at].offset, laid_out.align)
+  }
+}
+
+proof fn stays_in_its_slot(
+  encoding: Encoding,
+  slot: Slot,
+  record: Offset,
+  offset: Offset,
+  align: Alignment,
+) {
+  require is_roomy(encoding, slot),
+    slot.member.is_protected,
+    slot.align <= align,
+    record % align == 0
+  require if slot.member.pin is some(pin) { offset == pin } else { offset % slot.align == 0 }
+  claim encoding.stays_within(record + offset, slot.member.size, Reach {
+    granule: slot.align,
+    before: slot.before,
+    after: slot.after,
+  })
+
+  is_aligned_to_less(record, slot.align, align)
+  start: Start = if slot.member.pin is none { record + offset } else { record }
+  prove start % slot.align == 0
+  prove encoding.stays_within(start + (slot.member.pin else 0), slot.member.size, Reach {
+    granule: slot.align,
+    before: slot.before,
+    after: slot.after,
+  })
+}
+
 pub proof fn frugal_slots_spare_exact_fields(
   encoding: Encoding,
   declared: Layout,
