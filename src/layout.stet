@@ -105,7 +105,6 @@ pub fn Layout.has_members(self, members: [Member]) -> Bool {
   if @places.size != members.size { return false }
   var position = List.filled(members.size, Size(0))
   for at, placed in @places {
-    invariant position.size == members.size
     invariant if @is_in_order() {
       every field in 0..at { position[field] == field }
     }
@@ -158,9 +157,7 @@ pub fn place(slots: [Slot], least_align: Alignment) -> Layout fails Misfit {
   // Two neighbors can share the padding between them, so the two ends are tracked apart.
   var bytes_end: Offset = 0, padding_end: Offset = 0
   for at, slot in slots {
-    invariant places.size == at and bytes_end <= padding_end
     invariant every placed in places { placed.is_in_place(align) and placed.end() <= bytes_end }
-    invariant align == least_align or any done in 0..at { slots[done].align == align }
     invariant every done in 0..at {
       slots[done].align <= align and is_earliest(places, slots, done)
     }

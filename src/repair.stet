@@ -45,7 +45,6 @@ pub fn Job.repair(self) -> Layout fails Misfit {
   }
 
   if @declared.has_members(@members) and exposure.find_all(@encoding, @declared).is_empty() {
-    proof rules.no_change_spares_exact_fields(@encoding, @declared, @record.align)
     return @declared
   }
 

@@ -19,11 +19,8 @@ pub proof fn exact_just_when_aligned(
     is_like_zero(encoding, offset + align, size, 0)
     prove encoding.base(0 + offset, size) == offset
       and encoding.top(0 + offset, size) == offset + size
-    prove encoding.base(align + offset, size) == align + offset
     prove offset % granule == 0 and (offset + align) % granule == 0
     prove (offset + size - 1) % granule == granule - 1
-    prove size % granule == 0
-    prove granule <= align
   }
 
   if offset % granule == 0 and size % granule == 0 and granule <= align {
@@ -54,7 +51,6 @@ proof fn is_like_zero(encoding: Encoding, address: Address, size: Length, from: 
   if from < address_bits {
     is_like_zero(encoding, address, size, from + encoding.step)
     finer_rounds_less(address, from, here)
-    finer_rounds_less(address, from, at_zero)
     if address % (1 << from) == 0 {
       prove granule_count(address, size, 1 << from) == granule_count(0, size, 1 << from)
     }

@@ -74,6 +74,7 @@ pub proof fn roomy_slots_are_safe(
       }
     }
   } by {
+    // The slot's padding is in the gaps beside it, so bounds that stay in that reach no neighbor.
     prove slot.before <= laid_out.gap(at) and slot.after <= laid_out.gap(at + 1)
     stays_in_its_slot(encoding, slot, record, laid_out.places[at].offset, laid_out.align)
   }
@@ -96,15 +97,6 @@ proof fn stays_in_its_slot(
     before: slot.before,
     after: slot.after,
   })
-
-  is_aligned_to_less(record, slot.align, align)
-  start: Start = if slot.member.pin is none { record + offset } else { record }
-  prove start % slot.align == 0
-  prove encoding.stays_within(start + (slot.member.pin else 0), slot.member.size, Reach {
-    granule: slot.align,
-    before: slot.before,
-    after: slot.after,
-  })
 }
 
 pub proof fn frugal_slots_spare_exact_fields(
@@ -121,8 +113,6 @@ pub proof fn frugal_slots_spare_exact_fields(
 
   claim spares_exact_fields(encoding, declared, laid_out)
 
-  prove is_align_needed(encoding, declared, laid_out)
-  prove every at in 0..slots.size { is_snug(encoding, declared, laid_out, at) }
   prove every at, placed in laid_out.places {
     if was_exact(encoding, declared, placed.member) {
       encoding.is_exact(placed.offset, placed.member.size, laid_out.align)
@@ -148,9 +138,6 @@ proof fn stays_exact(
   was = declared.places[slot.member.field]
   granule = encoding.granule(0, slot.member.size)
   bounds.exact_just_when_aligned(encoding, was.offset, slot.member.size, declared.align)
-  prove was.offset % granule == 0
-  prove if slot.member.pin is not none { offset == was.offset }
-  prove granule <= slot.align
   if slot.member.pin is none { is_aligned_to_less(offset, granule, slot.align) }
   bounds.exact_just_when_aligned(encoding, offset, slot.member.size, align)
 }
@@ -158,12 +145,6 @@ proof fn stays_exact(
 proof fn is_aligned_to_less(offset: Offset, fine: Alignment, coarse: Alignment) {
   require fine <= coarse, offset % coarse == 0
   claim offset % fine == 0
-}
-
-pub proof fn no_change_spares_exact_fields(encoding: Encoding, declared: Layout, least_align: Int) {
-  claim if declared.is_in_order() and is_as_in_c(declared, least_align) {
-    spares_exact_fields(encoding, declared, declared)
-  }
 }
 
 pub proof fn exact_is_safe(encoding: Encoding, declared: Layout) {

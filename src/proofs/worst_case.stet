@@ -37,9 +37,7 @@ proof fn next_is_too_fine(
 ) {
   require exponent % encoding.step == 0, are_too_fine(encoding, offset, size, align, exponent)
   require is_too_fine(encoding, offset, size, align, exponent)
-  claim are_too_fine(encoding, offset, size, align, exponent + encoding.step) by {
-    cases encoding.step
-  }
+  claim are_too_fine(encoding, offset, size, align, exponent + encoding.step)
 }
 
 proof fn is_needed(
@@ -64,14 +62,12 @@ proof fn is_needed(
   prove late & (align - 1) == 0 and (late + offset) & (granule - 1) == reach.before by bits
   prove early & (align - 1) == 0
     and (early + offset + size - 1) & (granule - 1) == granule - 1 - reach.after by bits
+
+  // With the record at either address, the machine picks this very granule.
   prove is_worst(late + offset, size, align, granule)
   prove is_worst(early + offset, size, align, granule)
   picks_it(encoding, late, offset, size, align, exponent)
   picks_it(encoding, early, offset, size, align, exponent)
-  prove late % align == 0 and encoding.base(late + offset, size) == late + offset - reach.before
-  prove early % align == 0
-    and encoding.top(early + offset, size) == early + offset + size + reach.after
-  prove if align == address_space { late == 0 }
 }
 
 // Whether the bits that the record's alignment leaves free are all set in the field's first byte's
@@ -100,6 +96,7 @@ proof fn picks_it(
   stops_with_room(encoding, address, size, 0)
   chosen = encoding.exponent(address, size, 0)
   if chosen < exponent {
+    // The address is the worst for the smaller granule too, whichever end makes it so.
     finer_rounds_less(address, chosen, exponent)
     finer_rounds_less(address + size - 1, chosen, exponent)
     worst_count(record, offset, size, align, chosen)
