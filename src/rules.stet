@@ -1,7 +1,8 @@
 // What the claims of plan.stet mean. It's written from NOTES.md, and none of it is built.
 //
-// Wherever there's a list of `layouts`, it has one for each record, in the order of the file.
-part proofs/rules
+// Start at `is_repair` and `is_safe_anywhere`. A list of layouts is in the order of the file's
+// records, and may stop short of the one that's being judged.
+part proofs/elements, proofs/slots
 
 import ./bounds { Alignment, Encoding, Length, Offset, Reach, Start, address_space }
 import ./cost { Cost }
