@@ -53,6 +53,11 @@ pub fn find_all(encoding: Encoding, layout: Layout) -> List<Exposure> {
     }
   }
 
+  claim every at, placed in layout.places {
+    is_field_safe(encoding, layout, at)
+      or any found in result { found.field == placed.member.field }
+  }
+
   var exposures = List<Exposure>()
   for at, placed in layout.places {
     if not is_exposed(encoding, layout, at) { continue }
