@@ -92,27 +92,51 @@ With `b` declared before `big`, A takes 1008 bytes, and the file is repaired. So
 holds others, try ordering or pinning their fields by hand.
 
 ## What's proved, checked and tested
-Proved:
-- The reach that's worked out for a field is never less than the machine's rounding, at any address
-  that the record's alignment allows, and those bounds cover the whole field.
-- In every layout, fields are at their pins, aligned, inside the record and apart, and the size is a
-  multiple of the alignment. So each element of an array of records is aligned as well.
-- If no exposure is found in a record, then at every aligned address, a pointer to each of its
-  protected fields reaches no byte of another field, and nothing outside the record.
-- A record's costs add up to its growth, or to 0 if it didn't grow.
+The proofs start at the parsed declarations, and stop at the layouts and costs that the report is
+printed from. They take the machine to be as src/bounds.stet describes it. src/rules.stet has their
+exact wording.
 
-Checked on every run, by checks that are proved to be enough: each repaired record has every
-declared field once, at its pin, and exposes nothing. If one didn't, the command would stop with a
-panic, and print no layout.
+Proved of every repair that's returned:
+- **Nothing is exposed.** At every aligned address where a record fits, a pointer to a protected
+  field reaches all of that field, no byte of another, and nothing outside its record. That holds in
+  every element of every array of records, however deeply they're nested.
+- **Fields are as declared.** Each is at its pin, aligned, inside the record and apart from the
+  rest. Its size and alignment come from its type, its counts and any inner record's repaired
+  layout. An `ordered` record keeps its order, and a declared `align` is kept.
+- **An exact field gets no padding on its own account.** If a protected field was exact as declared
+  and is still that size, it stays exact, and asks for no padding, and no alignment that it or its
+  type didn't have. Between two fields that are each like that or unprotected, there's only the gap
+  that reaches a pin or the next aligned offset, and likewise at the record's ends.
+- **A record that exposes nothing isn't changed,** unless one inside it changed size or alignment. A
+  file that exposes nothing is never refused a repair, and comes back as declared.
+- **A record's costs add up** to its growth, or to 0 if it didn't grow. A field has a `cost` only if
+  it was exposed, so never if it was exact, and an `inner` only if the record in it changed size or
+  alignment.
 
-Only tested, partly against a model machine that tries every array element at every address:
-- Parsing, printing, and a field's size and alignment as worked out from its type.
-- That an exposure that's reported is real, and which bytes it reaches.
-- That a record with nothing to repair is unchanged, that an exact field costs nothing, and how the
-  other costs are shared out.
-- That a repair is found, and how small it is. With pins it may not be the smallest possible.
+Also proved:
+- The declared layouts are those of C, with a gap before a pin.
+- The reach that's worked out for a field is just the machine's worst rounding on each side, over
+  the addresses that the record's alignment allows.
+- The fields that are found to be exposed are just those that are.
+
+Checked on every run: that rearranging a record lost or repeated no field, which the proofs above
+rely on, and that a record which grew has a field to charge. If either failed, the command would
+stop with a panic, and print no layout. It isn't proved that it never panics.
+
+Only tested, mostly on drawn files against a model machine that tries every element at every
+address:
+- Parsing, printing and exit codes. The tests read the printed report back, and judge each row.
+- Which bytes of which neighbors an exposed field is said to reach.
+- That the padding next to an inexact field is no more than it needs.
+- How a record's growth is divided among the fields that may be charged for it.
+- That valid declarations are accepted, that a repair is found, and how small it is. Refusals are
+  compared with a search of small files. With pins a repair may not be the smallest possible, and
+  with nested records one can be missed, as above.
 
 ## Speed
 A million fields in 100,000 records take under two seconds. Within one record that has pins, is
 `ordered` or is pinned off its granule, costs take time in the square of the number of exposed
 fields: about three seconds for 5,000 among 500 pins.
+
+If a pin is in the way of an inner record's repair, the file is laid out again, up to about 50
+times. A file of a million fields that was refused after some 40 of those tries took five seconds.
