@@ -68,3 +68,7 @@ test "a field has one pin" {
 test "a file may have a byte-order mark and CR LF" {
   expect parse("\u{feff}bounds mantissa 8; # note\r\nrecord A \{ a: u8; }\r\n").records.size == 1
 }
+
+test "a comment ends at a lone CR" {
+  expect parse("bounds mantissa 8; # note\rrecord A \{ a: u8; }\r").records.size == 1
+}
