@@ -1,3 +1,5 @@
+import ./samples
+
 fn error_in(text: Str) -> Text {
   _ = parse(text) catch e { return "{e.line}:{e.column}: {e.message}" }
   "no error"
@@ -71,4 +73,14 @@ test "a file may have a byte-order mark and CR LF" {
 
 test "a comment ends at a lone CR" {
   expect parse("bounds mantissa 8; # note\rrecord A \{ a: u8; }\r").records.size == 1
+}
+
+test "a file is read whole, and a mistake is on the same line, however its lines end" {
+  (comment, ending) = (each("", " # note"), each("\n", "\r\n", "\r"))
+  for seed in 0..200 {
+    file = samples.declarations(u64(seed), has_pins: true)
+    lines = samples.source(file).lines().map(line => "{line}{comment}{ending}")
+    expect parse(lines.join("")) == file
+    expect error_in(lines.join("") + "?") == "{lines.size + 1}:1: expected \"record\""
+  }
 }
