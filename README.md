@@ -76,7 +76,7 @@ So with `mantissa 8`, up to 255 bytes are exact anywhere, and 1001 bytes are rou
 | `name: u8[1001] protected;` | a field whose pointers mustn't reach any other |
 | `name: u32 at 0x10;` | a field that's pinned at that offset in its record |
 
-`#` begins a comment. NOTES.md has the finer rules.
+`#` begins a comment, and lines may end in LF, CR LF or CR. NOTES.md has the finer rules.
 
 ## When it finds no repair
 A record that holds no others is refused only if no safe layout keeps its pins and any `ordered`,

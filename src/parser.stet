@@ -7,7 +7,9 @@ const word_bytes = ascii_set_where(c => c is 'a'..='z' | 'A'..='Z' | '0'..='9' |
 const byte_order_mark = "\u{feff}"
 
 pub fn parse(text: Str) -> Declarations {
-  var scanner = scan.new(text.trim_prefix(byte_order_mark), scan.Comments { line: "#" })
+  // The scanner only ends a line at LF, so a comment would run on past a lone CR.
+  source = text.trim_prefix(byte_order_mark).replace("\r\n", "\n").replace("\r", "\n")
+  var scanner = scan.new(source, scan.Comments { line: "#" })
   encoding = parse_encoding(edit scanner)
 
   var records = List<Record>(), types = Map<Text, Element>()
