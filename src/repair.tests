@@ -16,6 +16,17 @@ test "a protected field is aligned and padded to its granule" {
     == "a@0 big@4 b@1008 size 1012 align 4"
 }
 
+test "a record isn't aligned to a granule where padding alone takes less room" {
+  expect repaired(`record A ordered { a: u8; big: u8[1001] protected; b: u8; }`)
+    == "a@0 big@4 b@1008 size 1009 align 1"
+}
+
+test "a field that's safe already doesn't make its record grow when another is repaired" {
+  fields = `big: u8[100001] protected at 1024; a: u8 at 102000; b: u8[301] protected;`
+  expect repaired("record A \{ {fields} c: u8 at 102400; }")
+    == "big@1024 a@102000 b@102002 c@102400 size 102401 align 1"
+}
+
 test "padding can bring a field to the next granule" {
   expect repaired(`record A { big: u8[1021] protected; b: u8; }`)
     == "big@0 b@1024 size 1032 align 8"
