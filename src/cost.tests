@@ -3,6 +3,7 @@ import ./parser
 import ./plan
 import ./records { Declarations }
 import ./samples
+import ./search
 
 // Returns the last record's costs, as pairs of own and inner.
 fn costs_in(text: Str) -> List<(Int, Int)> {
@@ -61,6 +62,41 @@ test "costs add up to the growth, and a field that was exact has no cost or padd
   }
 
   expect exact_fields > 1000
+}
+
+test "an exposed field pays what protecting it adds to the smallest safe layout" {
+  var charged = 0
+  for seed in 0..4000 {
+    var file = samples.declarations(u64(seed), has_pins: seed % 2 == 0, scale: samples.tiny)
+    file.records.truncate(1)
+    file.records[0].is_ordered = true
+    costs = plan.repaired(file, plan.as_declared(file)).costs[0] catch _ { continue }
+    declared = audit.as_in_c(file)
+
+    // This starts with only the fields protected that expose nothing, and then adds the rest.
+    exposed = declared[0].places.map(place => place.field).filter(field => is_exposed(file, field))
+    for field in exposed { file.records[0].fields[field].is_protected = false }
+
+    var size = declared[0].size
+    for field in exposed {
+      file.records[0].fields[field].is_protected = true
+      least = search.least_size(file, [], 0) else panic("the whole record has a repair")
+      expect costs[field].own == max(0, least - size)
+      if least > size { charged += 1 }
+      size = max(size, least)
+    }
+  }
+
+  expect charged > 1000
+}
+
+// Whether this field of the first record exposes anything as it's declared.
+fn is_exposed(take file: Declarations, field: Size) -> Bool {
+  for other in 0..file.records[0].fields.size {
+    if other != field { file.records[0].fields[other].is_protected = false }
+  }
+
+  audit.exposes(file, audit.as_in_c(file), 0)
 }
 
 test "adding slots up gives the same sizes as arranging them" {

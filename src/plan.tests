@@ -175,3 +175,19 @@ test "sizes up to the whole address space are repaired or refused" (
   layouts = audit.sketches(repairs.layouts)
   expect audit.fault(file, layouts, 0) == none and audit.fault(file, layouts, 1) == none
 }
+
+test "an ordered record grows no more than it has to, at any alignment" {
+  var grown = 0
+  for seed in 0..4000 {
+    var file = samples.declarations(u64(seed), has_pins: seed % 2 == 0, scale: samples.tiny)
+    last = file.records.size - 1  // Nothing holds this one, so any alignment will do.
+    file.records[last].is_ordered = true
+    declared = as_declared(file)
+    layouts = audit.sketches(repaired(file, declared).layouts) catch _ { continue }
+    if layouts[last].size <= declared[last].size { continue }
+    grown += 1
+    expect layouts[last].size == search.least_size(file, layouts, last)
+  }
+
+  expect grown > 1000
+}

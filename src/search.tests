@@ -28,6 +28,11 @@ fn can_finish(file: Declarations, declared: [Sketch], done: [Sketch]) -> Bool {
   shapes.any(shape => can_finish(file, declared, copy done + [shape]))
 }
 
+// Returns the record's smallest safe size, if it has a safe layout.
+pub fn least_size(file: Declarations, inner: [Sketch], at: Size) -> Int? {
+  safe_shapes(file, inner, at).map(shape => shape.size).min()
+}
+
 // Returns the record's smallest safe size at each alignment that has one, with no places.
 pub fn safe_shapes(file: Declarations, inner: [Sketch], at: Size) -> List<Sketch> {
   record = file.records[at]
