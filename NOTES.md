@@ -35,9 +35,11 @@
   and then their alignment is halved until it fits. None is aligned less than it was declared, and
   one with nothing to repair is left alone. If that fails too, the refusal names the furthest record
   that any attempt got to.
-- Otherwise the declared order is kept, unless it no longer fits the pins, or it makes the record
-  grow and another order is smaller. Reordering can leave a record smaller than it was declared, and
-  then its costs are all 0.
+- Otherwise a repair aligns the record to its largest granule, unless it grows and is smaller with
+  less alignment and more padding.
+- At that alignment the declared order is kept, unless it no longer fits the pins, or it makes the
+  record grow and another order is smaller. Reordering can leave a record smaller than it was
+  declared, and then its costs are all 0.
 - Costs are charged one change at a time: inner records' repairs first, and then exposed fields in
   the order declared. So where two fields need the same padding, the first pays.
 - A field that exposed nothing as declared has a `cost` of 0. If another's repair shifts it and it

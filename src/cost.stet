@@ -113,12 +113,9 @@ fn sizes_by_arranging(job: Job, take slots: List<Slot>, changes: [Change]) -> Li
   sizes
 }
 
-// Whether the smallest layout is always the slots end to end. A slot with padding in front may
-// share it with a neighbor, and so do better than that.
+// Whether the record packs tightly after every change.
 fn packs_tightly(job: Job, start: [Slot], changes: [Change]) -> Bool {
-  not job.record.is_ordered
-    and start.all(slot => slot.member.pin is none and slot.before == 0)
-    and changes.all(change => change.slot.before == 0)
+  job.packs_tightly(start) and job.packs_tightly(changes.map(change => change.slot))
 }
 
 // Does the job of `sizes_by_arranging` in linear time, for a record that packs tightly. The two can

@@ -66,7 +66,7 @@ test "costs add up to the growth, and a field that was exact has no cost or padd
 
 test "an exposed field pays what protecting it adds to the smallest safe layout" {
   var charged = 0
-  for seed in 0..4000 {
+  for seed in 0..7000 {
     var file = samples.declarations(u64(seed), has_pins: seed % 2 == 0, scale: samples.tiny)
     file.records.truncate(1)
     file.records[0].is_ordered = true

@@ -68,7 +68,7 @@ test "a refusal names the record that has no repair, and not an earlier one that
 
 test "a record that holds an ordered one is refused just when the search finds no safe layout" {
   var refusals = 0, rescues = 0
-  for seed in 0..3000 {
+  for seed in 0..4000 {
     var file = samples.declarations(u64(seed), has_pins: seed % 2 == 0, scale: samples.tiny)
     file.records.truncate(1)
     file.records[0].is_ordered = true

@@ -178,7 +178,7 @@ test "sizes up to the whole address space are repaired or refused" (
 
 test "an ordered record grows no more than it has to, at any alignment" {
   var grown = 0
-  for seed in 0..4000 {
+  for seed in 0..7000 {
     var file = samples.declarations(u64(seed), has_pins: seed % 2 == 0, scale: samples.tiny)
     last = file.records.size - 1  // Nothing holds this one, so any alignment will do.
     file.records[last].is_ordered = true

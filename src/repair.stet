@@ -53,8 +53,53 @@ pub fn Job.repair(self) -> Layout fails Misfit {
   repaired
 }
 
-// Keeps the declared order, unless another is smaller and the record grows or is cramped.
+// Aligning a record to a granule saves padding beside a field, but can add more than that at the
+// record's end. So while the record grows or is cramped, this tries it at half the alignment.
 pub fn Job.arrange(self, slots: [Slot]) -> Layout fails Misfit {
+  claim if succeeds and every at, slot in slots { slot.member.field == at } {
+    rules.keeps_attributes(@record, result)
+  }
+
+  claim if succeeds and @are_roomy(slots) { exposure.is_safe(@encoding, result) }
+  claim if succeeds and @are_frugal(slots) {
+    rules.spares_exact_fields(@encoding, @declared, result)
+  }
+
+  var best = @in_best_order(slots), align = best.align
+  if @packs_tightly(slots) { return best }
+
+  var least_align = @declared.align
+  for slot in slots { least_align = max(least_align, slot.member.align) }
+  while align > least_align and not @is_small_enough(best) {
+    align /= 2
+    tried = @in_best_order(@aligned_within(slots, align)) catch _ { break }
+
+    // Less alignment never shortens the padding, so it can only save what the size was rounded by.
+    if tried.size - align >= best.size { break }
+    if tried.size < best.size { best = tried }
+  }
+
+  best
+}
+
+// Whether the smallest layout is the slots end to end, at their full alignment. A slot with padding
+// in front may share it with a neighbor, and so do better than that.
+pub fn Job.packs_tightly(self, slots: [Slot]) -> Bool {
+  not @record.is_ordered and slots.all(slot => slot.member.pin is none and slot.before == 0)
+}
+
+fn Job.is_small_enough(self, laid_out: Layout) -> Bool {
+  laid_out.size <= @declared.size and not @limit.is_cramped
+}
+
+fn Job.aligned_within(self, slots: [Slot], most_align: Alignment) -> List<Slot> {
+  slots.map(slot => {
+    if slot.align <= most_align { slot } else { @slot_within(slot.member, most_align) }
+  })
+}
+
+// Keeps the declared order, unless another is smaller and the record grows or is cramped.
+fn Job.in_best_order(self, slots: [Slot]) -> Layout fails Misfit {
   claim if succeeds and every at, slot in slots { slot.member.field == at } {
     rules.keeps_attributes(@record, result)
   }
@@ -66,7 +111,7 @@ pub fn Job.arrange(self, slots: [Slot]) -> Layout fails Misfit {
 
   if @record.is_ordered { return @place(slots) }
   in_order = @place(slots) catch _ { return @reordered(slots) }
-  if in_order.size <= @declared.size and not @limit.is_cramped { return in_order }
+  if @is_small_enough(in_order) { return in_order }
   reordered = @reordered(slots) catch _ { return in_order }
   if reordered.size < in_order.size { reordered } else { in_order }
 }
@@ -100,16 +145,18 @@ pub spec fn Job.are_frugal(self, slots: [Slot]) -> Bool {
     and every slot in slots { rules.is_frugal(@encoding, @declared, slot) }
 }
 
+pub fn Job.slot_for(self, member: Member) -> Slot { @slot_within(member, @limit.most_align) }
+
 // A protected field is aligned to its granule, and padded to the end of its last one. A pinned
 // field can't be aligned, so only its record is, and it's padded in front too. If the record
 // can't be aligned that far, there's padding for wherever the granules may fall.
-pub fn Job.slot_for(self, member: Member) -> Slot {
+fn Job.slot_within(self, member: Member, limit: Alignment) -> Slot {
   claim result.member == member
   claim rules.is_roomy(@encoding, result) and rules.is_frugal(@encoding, @declared, result)
 
   if not member.is_protected { return Slot.bare(member) }
   offset = member.pin else 0
-  most_align = max(@limit.most_align, @declared.align)  // No limit takes away what it had.
+  most_align = max(limit, @declared.align)  // No limit takes away what it had.
   align = max(member.align, min(@encoding.granule_at(offset, member.size), most_align))
   reach = @encoding.reach(offset, member.size, align)
   if @declared.places.get(member.field) is some(was) {

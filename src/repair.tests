@@ -12,7 +12,7 @@ fn repaired(records: Str) -> Text {
 }
 
 test "a protected field is aligned and padded to its granule" {
-  expect repaired(`record A ordered { a: u8; big: u8[1001] protected; b: u8; }`)
+  expect repaired(`record A ordered { a: u8; big: u8[1001] protected; b: u8[4]; }`)
     == "a@0 big@4 b@1008 size 1012 align 4"
 }
 
@@ -67,8 +67,10 @@ test "a field that no longer fits before a pin moves past it, unless the record 
 
 test "a pinned field stays off its granule, and is padded on both sides" {
   fields = `{ a: u8; big: u8[1020] protected at 9; b: u8; }`
-  expect repaired("record A ordered {fields}") == "a@0 big@9 b@1032 size 1040 align 8"
+  expect repaired("record A ordered {fields}") == "a@0 big@9 b@1036 size 1037 align 1"
   expect repaired("record A {fields}") == "a@0 b@1 big@9 size 1032 align 8"
+  expect repaired(`record A { a: u8; big: u8[1020] protected at 9; b: u8[8]; }`)
+    == "a@0 big@9 b@1032 size 1040 align 8"
 }
 
 test "an inner record's repair changes its stride, and the array's own granule" {
@@ -76,7 +78,9 @@ test "an inner record's repair changes its stride, and the array's own granule" 
     record A { big: u8[1001] protected; }
     record B ordered { x: u8; all: A[261] protected; y: u8; }
     `
-  expect repaired(records) == "x@0 all@2048 y@264192 size 266240 align 2048"
+  expect repaired(records) == "x@0 all@2048 y@266136 size 266140 align 4"
+  expect repaired(records.replace("y: u8", "y: u8[2048]"))
+    == "x@0 all@2048 y@264192 size 266240 align 2048"
 }
 
 test "a record that's pinned off its granule is padded in place of being aligned" {
