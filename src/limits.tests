@@ -43,14 +43,13 @@ test "an inner record that didn't grow is reordered where that makes room before
   expect shapes_in(inner + holder) == [(1016, 8), (2040, 8)]
 }
 
-// README.md gives this example. Rewrite it there if the packing gets better.
-test "a file can still be refused because an inner record isn't packed as tightly as it could be" {
+test "a file isn't refused because a small inner record was packed badly" {
   file = parser.parse(`
     bounds mantissa 8;
     record A { a: u8 at 0; big: u8[1000] protected; b: u8[7]; }
     record B { a: A at 0; b: u8 at 1008; }
     `)
-  expect search.has_repair(file) and not is_repaired(file)
+  expect is_repaired(file)
 }
 
 test "records that aren't in the way keep their alignment" {

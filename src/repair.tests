@@ -56,6 +56,11 @@ test "the order is kept if the record doesn't grow, or if no other is smaller" {
     == "a@0 big@4 size 1008 align 4"
 }
 
+test "fields are put in the order that wastes least around a pin" {
+  expect repaired(`record A { a: u8 at 0; big: u8[1000] protected; b: u8[7]; }`)
+    == "a@0 b@1 big@8 size 1008 align 4"
+}
+
 test "a field that no longer fits before a pin moves past it, unless the record is ordered" {
   fields = `{ big: u8[1001] protected; a: u8; b: u8 at 1004; }`
   expect repaired("record A {fields}") == "big@0 b@1004 a@1005 size 1008 align 4"
