@@ -65,11 +65,12 @@ test "costs add up to the growth, and a field that was exact has no cost or padd
 }
 
 test "an exposed field pays what protecting it adds to the smallest safe layout" {
+  is_ordered = each(false, true)
   var charged = 0
   for seed in 0..7000 {
     var file = samples.declarations(u64(seed), has_pins: seed % 2 == 0, scale: samples.tiny)
     file.records.truncate(1)
-    file.records[0].is_ordered = true
+    file.records[0].is_ordered = is_ordered
     costs = plan.repaired(file, plan.as_declared(file)).costs[0] catch _ { continue }
     declared = audit.as_in_c(file)
 

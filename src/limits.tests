@@ -65,12 +65,13 @@ test "a refusal names the record that has no repair, and not an earlier one that
   expect shapes_in("{tight} {hopeless}") fails plan.Refusal { record: 2, .. }
 }
 
-test "a record that holds an ordered one is refused just when the search finds no safe layout" {
+test "a record that holds a small one is refused just when the search finds no safe layout" {
+  is_ordered = each(false, true)
   var refusals = 0, rescues = 0
   for seed in 0..4000 {
     var file = samples.declarations(u64(seed), has_pins: seed % 2 == 0, scale: samples.tiny)
     file.records.truncate(1)
-    file.records[0].is_ordered = true
+    file.records[0].is_ordered = is_ordered
     if not audit.exposes(file, audit.as_in_c(file), 0) { continue }
     inner = audit.as_in_c(file)[0]
     for slack in 0..24 {

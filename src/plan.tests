@@ -176,12 +176,13 @@ test "sizes up to the whole address space are repaired or refused" (
   expect audit.fault(file, layouts, 0) == none and audit.fault(file, layouts, 1) == none
 }
 
-test "an ordered record grows no more than it has to, at any alignment" {
+test "a small record grows no more than it has to, in any order and at any alignment" {
+  is_ordered = each(false, true)
   var grown = 0
   for seed in 0..7000 {
     var file = samples.declarations(u64(seed), has_pins: seed % 2 == 0, scale: samples.tiny)
     last = file.records.size - 1  // Nothing holds this one, so any alignment will do.
-    file.records[last].is_ordered = true
+    file.records[last].is_ordered = is_ordered
     declared = as_declared(file)
     layouts = audit.sketches(repaired(file, declared).layouts) catch _ { continue }
     if layouts[last].size <= declared[last].size { continue }
