@@ -9,8 +9,8 @@
   if they're exact at all those addresses, and bounds that leave the record are an exposure.
 - **What if a pin and a protection can't both be kept?** The command says so and prints no layout.
 - **Must every file that has a safe layout be repaired?** Finding the smallest layout around pins is
-  bin packing, so the command doesn't try them all. A record can be refused because one inside it
-  came out larger than it had to. README.md has an example.
+  bin packing, so past six fields the command doesn't try them all. A record can be refused because
+  one inside it came out larger than it had to. README.md has an example.
 
 ## Rules that always hold
 1. A pointer to a protected field reaches all of that field.

@@ -81,14 +81,14 @@ So with `mantissa 8`, up to 255 bytes are exact anywhere, and 1001 bytes are rou
 ## When it finds no repair
 A record that holds no others is refused only if no safe layout keeps its pins and any `ordered`,
 unless it's near 2^48 bytes. With nested records, **a file that has a safe layout can be refused**.
-The command packs the inner records and aligns them less to make room, but it doesn't try every
-layout of them. This is refused, because A comes out at 1012 bytes:
+The command packs the inner records and aligns them less to make room, but it only tries every order
+of one that has up to six fields. This is refused, because A comes out at 1028 bytes:
 
     bounds mantissa 8;
-    record A { a: u8 at 0; big: u8[1000] protected; b: u8[7]; }
-    record B { a: A at 0; b: u8 at 1008; }
+    record A { a: u8 at 0; big: u8[1000] protected; b: u8[7]; c: u32; d: u32; e: u32; f: u32; }
+    record B { a: A at 0; b: u8 at 1024; }
 
-With `b` declared before `big`, A takes 1008 bytes, and the file is repaired. So if a refused record
+With `b` declared before `big`, A takes 1024 bytes, and the file is repaired. So if a refused record
 holds others, try ordering or pinning their fields by hand.
 
 ## What's proved, checked and tested

@@ -178,9 +178,10 @@ test "sizes up to the whole address space are repaired or refused" (
 
 test "a small record grows no more than it has to, in any order and at any alignment" {
   is_ordered = each(false, true)
+  scale = each(samples.tiny, samples.Scale { ..samples.tiny, fields: 6 })
   var grown = 0
   for seed in 0..7000 {
-    var file = samples.declarations(u64(seed), has_pins: seed % 2 == 0, scale: samples.tiny)
+    var file = samples.declarations(u64(seed), has_pins: seed % 2 == 0, scale)
     last = file.records.size - 1  // Nothing holds this one, so any alignment will do.
     file.records[last].is_ordered = is_ordered
     declared = as_declared(file)

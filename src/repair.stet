@@ -2,6 +2,7 @@
 import ./bounds { Alignment, Encoding, address_space }
 import ./exposure
 import ./layout { Layout, Member, Misfit, Slot }
+import ./orders
 import ./packing
 import ./records { Record }
 import ./rules
@@ -116,7 +117,11 @@ fn Job.in_best_order(self, slots: [Slot]) -> Layout fails Misfit {
   if reordered.size < in_order.size { reordered } else { in_order }
 }
 
-fn Job.reordered(self, slots: [Slot]) -> Layout fails Misfit { @place(packing.reorder(slots)) }
+fn Job.reordered(self, slots: [Slot]) -> Layout fails Misfit {
+  packed = @place(packing.reorder(slots))
+  better = orders.smaller_than(slots, packed) else return packed
+  @place(better)
+}
 
 fn Job.place(self, slots: [Slot]) -> Layout fails Misfit {
   claim if succeeds and @are_roomy(slots) { exposure.is_safe(@encoding, result) }
