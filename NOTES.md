@@ -10,7 +10,11 @@
 - **What if a pin and a protection can't both be kept?** The command says so and prints no layout.
 - **Must every file that has a safe layout be repaired?** Finding the smallest layout around pins is
   bin packing, so past six fields the command doesn't try them all. A record can be refused because
-  one inside it came out larger than it had to. README.md has an example.
+  one inside it came out larger or more aligned than it had to. README.md has examples.
+- **May bounds leave their record, into the padding of one that holds it?** Here they may not, since
+  a record has one layout wherever it's used. So `A { big: u8[1000] protected at 0; }` is refused if
+  another record pins it at 1, even where nothing is beside it. Allowing that would make a record
+  safe only inside certain holders.
 
 ## Rules that always hold
 1. A pointer to a protected field reaches all of that field.

@@ -79,17 +79,28 @@ So with `mantissa 8`, up to 255 bytes are exact anywhere, and 1001 bytes are rou
 `#` begins a comment, and lines may end in LF, CR LF or CR. NOTES.md has the finer rules.
 
 ## When it finds no repair
-A record that holds no others is refused only if no safe layout keeps its pins and any `ordered`,
-unless it's near 2^48 bytes. With nested records, **a file that has a safe layout can be refused**.
-The command packs the inner records and aligns them less to make room, but it only tries every order
-of one that has up to six fields. This is refused, because A comes out at 1028 bytes:
+A record that's alone in its file is refused only if no safe layout keeps its pins and any
+`ordered`, unless it's near 2^48 bytes. One that another record pins can only be aligned as far as
+that pin is, so it may be refused though it's repaired alone. The message then names its own pin.
+
+With nested records, **a file that has a safe layout can be refused**. The command packs the inner
+records and aligns them less to make room, but it only tries every order of one that has up to six
+fields. This is refused, because A comes out at 1028 bytes:
 
     bounds mantissa 8;
     record A { a: u8 at 0; big: u8[1000] protected; b: u8[7]; c: u32; d: u32; e: u32; f: u32; }
     record B { a: A at 0; b: u8 at 1024; }
 
-With `b` declared before `big`, A takes 1024 bytes, and the file is repaired. So if a refused record
-holds others, try ordering or pinning their fields by hand.
+With `b` declared before `big`, A takes 1024 bytes, and the file is repaired. The records in a pin's
+way are also aligned less all together, so this is refused, since Q has to be and P can't be:
+
+    bounds mantissa 2 step 3;
+    record P { key: u8[8] protected at 0; }
+    record Q { key: u8[17] protected at 9; }
+    record R ordered { p: P; tag: u16; q: Q; end: u16 at 46; }
+
+Pinning `q` at 12 gets it repaired. So if a refused record holds others, try ordering or pinning
+fields by hand.
 
 ## What's proved, checked and tested
 The proofs start at the parsed declarations, and stop at the layouts and costs that the report is

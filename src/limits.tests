@@ -62,6 +62,26 @@ test "a file can still be refused because an inner record of seven fields is pac
   expect search.has_repair(file) and not is_repaired(file)
 }
 
+// README.md gives this example too. Q has to be aligned to 4, and P can't be aligned less than 8.
+test "a file can still be refused because only some of its inner records can be aligned less" {
+  file = parser.parse(`
+    bounds mantissa 2 step 3;
+    record P { key: u8[8] protected at 0; }
+    record Q { key: u8[17] protected at 9; }
+    record R ordered { p: P; tag: u16; q: Q; end: u16 at 46; }
+    `)
+  expect search.has_repair(file) and not is_repaired(file)
+}
+
+test "a record that holds no others is refused if a holder's pin keeps it from being aligned" {
+  inner = `bounds mantissa 8; record A { big: u8[1000] protected at 0; }`
+  expect shapes_in(inner) == [(1000, 4)]
+  expect shapes_in(inner + `record B { a: A at 1; }`) fails plan.Refusal {
+    record: 0,
+    misfit: :pin_too_early(_, 0, 3),
+  }
+}
+
 test "records that aren't in the way keep their alignment" {
   others = `
     record Free { f0: u8[17] protected at 9; }
