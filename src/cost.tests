@@ -32,6 +32,18 @@ test "an inner record's cost is paid in every element" {
     == [(464, 300)]
 }
 
+test "inner records are charged in the order declared, so the first takes any spare room" {
+  inner = `record A { big: u8[301] protected; }`
+  expect costs_in(inner + `record B { a: u64; first: A; second: A; b: u8[5]; }`)
+    == [(0, 0), (0, 0), (0, 8), (0, 0)]
+}
+
+test "a safe field that needs a larger granule once its inner record grows pays for that too" {
+  inner = `record A { big: u8[301] protected; rest: u8[209]; }`  // It grows from 510 to 512.
+  expect costs_in(inner + `record B align 2 { a: A protected; big: u8[301] protected; b: u8[5]; }`)
+    == [(0, 4), (0, 0), (0, 0)]
+}
+
 test "a field pays for the one that it pushes past a pin" {
   expect costs_in(`record A { big: u8[1001] protected; a: u8[99]; b: u32 at 1100; }`)
     == [(100, 0), (0, 0), (0, 0)]
