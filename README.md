@@ -9,7 +9,7 @@ padding and reordering, and prints what protecting each field costs.
     tmp/padbounds --check examples/router.txt    # only lists the exposures
 
 With no file, it reads standard input. It exits with 1 if it finds no repair or `--check` finds an
-exposure, with 2 for bad input, and with 3 if output was lost.
+exposure, with 2 for bad input, and with 3 if output was lost. A closed pipe ends it with 141.
 
 ## An example
 This is examples/router.txt:
@@ -139,15 +139,20 @@ address:
 - Parsing, printing and exit codes. The tests read the printed report back, and judge each row.
 - Which bytes of which neighbors an exposed field is said to reach.
 - That the padding next to an inexact field is no more than it needs.
-- How a record's growth is divided among the fields that may be charged for it.
-- That valid declarations are accepted, that a repair is found, and how small it is. Refusals are
-  compared with a search of small files. With pins a repair may not be the smallest possible, and
-  with nested records one can be missed, as above.
+- How a record's growth is divided among the fields that may be charged for it. Each `cost` in a
+  small record is compared with a search. How `inner` is divided is only tested by examples.
+- That valid declarations are accepted, and that a repair is found. Refusals are compared with a
+  search of small files. With nested records a repair can be missed, as above.
+- That a record of up to six fields grows no more than it has to, given the layouts of the records
+  in it. A larger one that has pins, or is pinned in another, may not be the smallest possible. Each
+  record is made small for its own sake, which isn't always best for one that holds it.
 
 ## Speed
-A million fields in 100,000 records take under two seconds. Within one record that has pins, is
-`ordered` or is pinned off its granule, costs take time in the square of the number of exposed
-fields: about three seconds for 5,000 among 500 pins.
+A million fields in 100,000 records take about two seconds, or three with pins. Within one record
+that has pins, is `ordered` or is pinned off its granule, the record is laid out again for each
+field that may have a cost, so the time grows with the square of their number: about six seconds for
+5,000 among 500 pins, or for 20,000 that are `ordered`.
 
 If a pin is in the way of an inner record's repair, the file is laid out again, up to about 50
-times. A file of a million fields that was refused after some 40 of those tries took five seconds.
+times. Files of a million fields that were refused after some 40 of those tries took 12 to 23
+seconds.
