@@ -5,6 +5,7 @@ import ./cost { Cost }
 import ./main
 import ./plan
 import ./printout { Row, Section }
+import ./refusals
 import ./samples
 
 test "--check lists each byte that the model machine can reach, and no other" with scenarios {
@@ -35,16 +36,7 @@ test "the printed layouts break no rule, and all that's said of them is true" wi
       file = samples.declarations(u64(seed), has_pins: seed % 2 == 0)
       outcome = run_command("", input: samples.source(file))
       planned = plan.repaired(file, plan.as_declared(file)) catch refused {
-        :pin_too_early(member, pin, earliest) =
-          refused.misfit else panic("only a pin is in the way")
-        record = file.records[refused.record]
-        expect record.fields[member.field].pin == pin and pin < earliest
-        expect outcome == CommandResult {
-          exit_code: 1,
-          stderr: "padbounds: found no repair: {record.name}.{record.fields[member.field].name} "
-            + "is pinned at {pin}, but there's no room for it before {earliest}\n",
-        }
-
+        expect outcome == refusals.expected(file, refused)
         continue
       }
 

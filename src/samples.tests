@@ -27,6 +27,64 @@ pub fn declarations(seed: u64, has_pins: Bool, scale: Scale = Scale {}) -> Decla
   made
 }
 
+// Returns a few records that each have a protected array, and then several that hold earlier ones.
+// Some of those pin what they hold, and some have just enough room for its repair.
+pub fn nested(seed: u64) -> Declarations {
+  var rng = random.new(seed)
+  encoding = Encoding { mantissa: 2 + rng.below(2), step: 1 + rng.below(2) }
+  var made = Declarations { encoding, records: [] }
+  for at in 0..2 + rng.below(2) {
+    key = Field {
+      name: "key",
+      element: :scalar(:u8),
+      dimensions: [1 + rng.below(tiny.items)],
+      is_protected: true,
+      pin: if rng.below(8) == 0 { rng.below(tiny.gap) } else { none },
+    }
+
+    made.records.push(Record { name: "R{at}", fields: [key] })
+  }
+
+  first_holder = made.records.size
+  for at in first_holder..first_holder + 3 + rng.below(4) {
+    has_pins = rng.below(2) == 0
+    made.records.push(Record { name: "R{at}", fields: [], is_ordered: true })
+    for number in 0..1 + rng.below(3) {
+      made.records[at].fields.push(held("f{number}", at, edit rng))
+      if has_pins { pin_last_field(edit made, Scale {}, edit rng) }
+    }
+
+    if not has_pins and rng.below(2) == 0 { pin_end(edit made) }
+  }
+
+  made
+}
+
+// Returns a field that holds one of the records so far, or two of it.
+fn held(name: Str, record_count: Size, edit rng: random.Rng) -> Field {
+  dimensions = List.filled(rng.below(2), bounds.Length(2))
+  Field { name, element: :record(rng.below(record_count)), dimensions }
+}
+
+// Ends the last record with a pinned byte. If nothing in the file were pinned, that would leave
+// just enough room for the fields before it, both as declared and as repaired.
+fn pin_end(edit made: Declarations) {
+  last = made.records.size - 1
+  made.records[last].fields.push(Field { name: "end", element: :scalar(:u8) })
+  var loose = copy made
+  for edit record in loose.records {
+    for edit unpinned in record.fields { unpinned.pin = none }
+  }
+
+  end = made.records[last].fields.size - 1
+  made.records[last].fields[end].pin = max(
+    plan.as_declared(made)[last].places[end].offset,
+    plan.repaired(loose, plan.as_declared(loose)).layouts[last].places[end].offset,
+  ) catch _ {
+    panic("a sample is valid, and only a pin gets one refused")
+  }
+}
+
 fn field(name: Str, record_count: Size, scale: Scale, edit rng: random.Rng) -> Field {
   is_protected = rng.below(2) == 0
   if record_count > 0 and rng.below(3) == 0 {
