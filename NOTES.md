@@ -25,6 +25,8 @@
    isn't changed.
 5. Every field that I declared is there once, at its full size, aligned, and overlapping no other.
 6. The costs that I'm shown add up to what the record grew by.
+7. A pin that I'm told keeps a record from an alignment really does, and the refused record really
+   is repaired on its own.
 
 ## Other rules
 - Fields are declared in order of offset, so a pin that's before the end of the field above it, or
@@ -44,6 +46,15 @@
 - At that alignment the declared order is kept, unless it no longer fits the pins, or it makes the
   record grow and another order is smaller. Reordering can leave a record smaller than it was
   declared, and then its costs are all 0.
+- A record "on its own" is a file with the same encoding, and only that record and those inside it
+  at any depth, in their order. All other records are outside.
+- If a refused record is repaired on its own, the refusal goes on to name an outside pin, going by
+  the alignments of that one repair. An outside record's pinned field holds down one of those
+  records if its type is that record or contains it at any depth, in arrays too, and the pin isn't a
+  multiple of that record's alignment. So a pin at 0 holds nothing down.
+- The pin that's named is the one that allows the least alignment (6 and 2 both allow 2), and on a
+  tie the first in the file. Its offset is in decimal. The record that's named is the last declared
+  of those that it holds down. If no pin holds one down, nothing is added.
 - Costs are charged one change at a time: inner records' repairs first, and then exposed fields in
   the order declared. So where two fields need the same padding, the first pays.
 - A field that exposed nothing as declared has a `cost` of 0. If another's repair shifts it and it

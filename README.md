@@ -81,7 +81,20 @@ So with `mantissa 8`, up to 255 bytes are exact anywhere, and 1001 bytes are rou
 ## When it finds no repair
 A record that's alone in its file is refused only if no safe layout keeps its pins and any
 `ordered`, unless it's near 2^48 bytes. One that another record pins can only be aligned as far as
-that pin is, so it may be refused though it's repaired alone. The message then names its own pin.
+that pin is, so it may be refused though it's repaired on its own. The message then names that pin
+too. This file:
+
+    bounds mantissa 8;
+    record Frame { body: u8[1500] protected at 0; crc: u32; }
+    record Slot { len: u32 at 0; f: Frame at 4; }
+
+is refused with these words, on one line:
+
+    found no repair: Frame.body is pinned at 0, but there's no room for it before 4;
+    Slot.f is pinned at 4, which keeps Frame from being aligned to 8
+
+With `f` at 8, it's repaired. Only one such pin is named, the one that allows the least alignment,
+so there may be others to move.
 
 With nested records, **a file that has a safe layout can be refused**. The command packs the inner
 records and aligns them less to make room, but it only tries every order of one that has up to six
@@ -143,6 +156,7 @@ address:
   small record is compared with a search. How `inner` is divided is only tested by examples.
 - That valid declarations are accepted, and that a repair is found. Refusals are compared with a
   search of small files. With nested records a repair can be missed, as above.
+- Which outside pin and record a refusal names, and that the refused record is repaired on its own.
 - That a record of up to six fields grows no more than it has to, given the layouts of the records
   in it. A larger one that has pins, or is pinned in another, may not be the smallest possible. Each
   record is made small for its own sake, which isn't always best for one that holds it.

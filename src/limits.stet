@@ -57,6 +57,13 @@ pub fn tightened(declarations: Declarations, declared: [Layout]) -> List<Limit> 
   best
 }
 
+// Returns the layouts that `plan.repaired` would, or none if it would refuse the file. This leaves
+// out the costs, which can take far longer.
+pub fn repaired_layouts(declarations: Declarations, declared: [Layout]) -> List<Layout>? {
+  trial = try_limits(declarations, declared, tightened(declarations, declared))
+  if trial.is_refused.has(true) { none } else { trial.layouts }
+}
+
 // Each list has an item for each record. One that's refused is left as it was declared.
 data Trial { layouts: List<Layout> = [], is_refused: List<Bool> = [] }
 

@@ -95,6 +95,15 @@ test "a refusal names the record that has no repair, and not an earlier one that
   expect shapes_in("{tight} {hopeless}") fails plan.Refusal { record: 2, .. }
 }
 
+test "the layouts that are found without costs are the plan's, and so are the refusals" {
+  for seed in 0..3000 {
+    file = samples.nested(u64(seed))
+    declared = plan.as_declared(file)
+    planned = some(plan.repaired(file, declared).layouts) catch _ { none }
+    expect repaired_layouts(file, declared) == planned
+  }
+}
+
 test "a record that holds a small one is refused just when the search finds no safe layout" {
   is_ordered = each(false, true)
   var refusals = 0, rescues = 0

@@ -2,6 +2,7 @@
 import cli
 import io
 import system
+import ./outside
 import ./parser
 import ./plan
 import ./report
@@ -52,7 +53,7 @@ fn run(options: Options) -> u8 {
   }
 
   repairs = plan.repaired(declarations, declared) catch e {
-    message = "found no repair: {report.refusal(declarations, e)}"
+    message = report.no_repair(declarations, e, outside.hold_on(declarations, e.record))
     fail Failure { trouble: :no_repair, message }
   }
 

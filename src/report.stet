@@ -3,6 +3,7 @@ import unicode
 import ./bounds { Encoding }
 import ./exposure { Exposure }
 import ./layout { Layout, Placed }
+import ./outside { Hold }
 import ./plan { Refusal, Repairs }
 import ./records { Declarations, Field, Record }
 
@@ -98,6 +99,14 @@ fn exposure_line(record: Record, found: Exposure) -> Text {
   })
 
   "{record.fields[found.field].name} can reach {victims.join(", ")}"
+}
+
+pub fn no_repair(declarations: Declarations, refused: Refusal, cause: Hold?) -> Text {
+  text = "found no repair: {refusal(declarations, refused)}"
+  hold = cause else return text
+  holder = declarations.records[hold.pin.record]
+  "{text}; {holder.name}.{holder.fields[hold.pin.field].name} is pinned at {hold.pin.offset}, "
+    + "which keeps {declarations.records[hold.held].name} from being aligned to {hold.align}"
 }
 
 pub fn refusal(declarations: Declarations, refused: Refusal) -> Text {

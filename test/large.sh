@@ -56,5 +56,30 @@ awk 'BEGIN {
 }' | "$PROGRAM" > out
 audit 100000 "many records with tight pins"
 
+# Checks that the file named `in` is refused, with a message that ends as given.
+expect_refusal() {
+  code=0
+  "$PROGRAM" in > out 2> err || code=$?
+  [ "$code" = 1 ] && [ ! -s out ] && grep -q -- "$1\$" err || { echo "$code: $(cat err)"; exit 1; }
+}
+
+# Each of these pins reaches R0 through all of the records between, by half a billion paths.
+awk 'BEGIN {
+  print "bounds mantissa 8; record R0 { body: u8[1500] protected at 0; crc: u32; }"
+  for (i = 1; i < 50000; i++) {
+    printf "record R%d { inner: R%d; %s }\n", i, i - 1, i < 30 ? "twin: R" (i - 1) ";" : ""
+  }
+  for (i = 0; i < 50000; i++) printf "record Slot%d { inner: R49999 at %d; }\n", i, 4 + 8 * i
+}' > in
+expect_refusal '; Slot0.inner is pinned at 4, which keeps R0 from being aligned to 8'
+
+# Repairing this on its own would take many minutes if its costs were worked out too.
+awk 'BEGIN {
+  print "bounds mantissa 8; record Wide ordered { first: u8[1000] protected at 0;"
+  for (i = 0; i < 200000; i++) printf "f%d: u8[1001] protected;\n", i
+  print "} record Slot { wide: Wide at 1; }"
+}' > in
+expect_refusal '; Slot.wide is pinned at 1, which keeps Wide from being aligned to 4'
+
 echo 'bounds mantissa 2 step 4; record Huge { all: u8[0xffffffffffff] protected; }' | "$PROGRAM" > out
 grep -q '^repaired: 281474976710656 bytes aligned to 281474976710656 (+1)$' out

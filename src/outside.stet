@@ -1,0 +1,94 @@
+// Finds the pin in another record that's in the way of a refused record's repair.
+import ./bounds { Alignment, Offset }
+import ./limits
+import ./plan
+import ./records { Declarations, Record }
+
+// `record` pins its `field`, whose elements are the record `inner`. Those are all positions.
+pub data Pin { record: Size, field: Size, offset: Offset, inner: Size }
+
+// The pin keeps the record `held` from being aligned to `align`.
+pub data Hold { pin: Pin, held: Size, align: Alignment }
+
+// If the refused record is repaired on its own, returns the outside pin that allows least of those
+// that rule that repair out, and the last record that it holds down.
+pub fn hold_on(declarations: Declarations, refused: Size) -> Hold? {
+  records = declarations.records[..]
+  is_inside = inside(records, refused)
+  pins = pins_outside(records, is_inside)
+  if pins.is_empty() { return none }  // This only saves laying the record out again.
+
+  aligns = try aligns_alone(declarations, is_inside)
+  needed = most_inside(records, aligns)
+  pin = try pins
+    .filter(pin => pin.offset % needed[pin.inner] != 0)
+    .min_by(pin => pin.offset.trailing_zeros())
+  for held, is_pinned in reverse inside(records, pin.inner) {
+    if is_pinned and pin.offset % aligns[held] != 0 {
+      return Hold { pin, held, align: aligns[held] }
+    }
+  }
+
+  panic("some record needs the alignment that the pin rules out")
+}
+
+// Returns whether each record is `outer`, or is inside it at any depth.
+fn inside(records: [Record], outer: Size) -> List<Bool> {
+  var is_inside = List.filled(records.size, false)
+  is_inside[outer] = true
+  for at, record in reverse records {
+    if not is_inside[at] { continue }
+    for field in record.fields {
+      if field.element is :record(inner) { is_inside[inner] = true }
+    }
+  }
+
+  is_inside
+}
+
+// Returns the pins that could hold a record down, in the order of the file.
+fn pins_outside(records: [Record], is_inside: [Bool]) -> List<Pin> {
+  var pins = List<Pin>()
+  for at, record in records {
+    if is_inside[at] { continue }
+    for number, field in record.fields {
+      if field.element is :record(inner) and field.pin is some(offset) and offset > 0 {
+        pins.push(Pin { record: at, field: number, offset, inner })
+      }
+    }
+  }
+
+  pins
+}
+
+// Repairs a file of just the records inside, and returns their alignments, or none if it's refused.
+// Each record outside is given 1, which no pin rules out.
+fn aligns_alone(declarations: Declarations, is_inside: [Bool]) -> List<Alignment>? {
+  var alone = Declarations { encoding: declarations.encoding, records: [] }
+  var positions = List<Size>()  // Where each record is in `alone`, if it's there.
+  for at, record in declarations.records {
+    positions.push(alone.records.size)
+    if not is_inside[at] { continue }
+    var kept = copy record
+    for edit field in kept.fields {
+      if field.element is :record(inner) { field.element = :record(positions[inner]) }
+    }
+
+    alone.records.push(kept)
+  }
+
+  declared = plan.as_declared(alone) catch _ { panic("these records were valid in the whole file") }
+  layouts = try limits.repaired_layouts(alone, declared)
+  List.filled_by(positions.size, at => if is_inside[at] { layouts[positions[at]].align } else { 1 })
+}
+
+// Returns the most that each record, or any inside it, is aligned to.
+fn most_inside(records: [Record], take aligns: List<Alignment>) -> List<Alignment> {
+  for at, record in records {
+    for field in record.fields {
+      if field.element is :record(inner) { aligns[at] = max(aligns[at], aligns[inner]) }
+    }
+  }
+
+  aligns
+}

@@ -1,0 +1,63 @@
+import ./parser
+
+// Describes the hold on the record that's refused, if there's one.
+fn hold_in(text: Str) -> Text? {
+  file = parser.parse(text)
+  declared = plan.as_declared(file)
+  _ = plan.repaired(file, declared) catch refused {
+    hold = try hold_on(file, refused.record)
+    holder = file.records[hold.pin.record]
+    name = "{holder.name}.{holder.fields[hold.pin.field].name}"
+    return "{name} keeps {file.records[hold.held].name} from {hold.align}"
+  }
+
+  panic("the file is repaired")
+}
+
+test "the last record that a pin holds down is named, and not the most aligned" {
+  expect hold_in(`
+    bounds mantissa 8;
+    record Large { big: u8[2000] protected; }
+    record Small { big: u8[1000] protected; }
+    record Plain { tag: u8[8]; }
+    record Bundle { large: Large; small: Small; plain: Plain; }
+    record Holder { bundle: Bundle at 2; }
+    record Tight ordered { large: Large; small: Small; plain: Plain; end: u8 at 3008; }
+    `)
+    == "Holder.bundle keeps Small from 4"
+}
+
+// Alone, A would be aligned to 8. B's own pin at 4 isn't an outside one.
+test "an inner record's alignment is the one that it has in the refused record's repair" {
+  expect hold_in(`
+    bounds mantissa 8;
+    record A { big: u8[2000] protected; }
+    record B { a: A at 4; b: u8 at 2012; }
+    record C { a: A at 2; }
+    `)
+    == "C.a keeps A from 4"
+}
+
+test "a record that's too large only because of an outside pin has that pin named" {
+  expect hold_in(`
+    bounds mantissa 8;
+    record A { big: u8[1000] protected; }
+    record B { all: A[281474976710]; }
+    record C { a: A at 0x800000000001; }
+    `)
+    == "C.a keeps A from 4"
+}
+
+// Key is aligned less so that Pair fits in Pairs, and then it's too large for Keys.
+test "no pin is named if none holds the record down, though it's repaired on its own" {
+  key = `bounds mantissa 2; record Key { key: u8[6] protected; }`
+  others = `
+    record Pair { keys: Key[2] at 0; tag: u8 at 42; }
+    record Pairs ordered { first: Pair; second: Pair; end: u8 at 86; }
+    record Even { key: Key at 2; }
+    `
+  keys = `record Keys ordered { keys: Key[2]; end: u8 at 12; }`
+  expect hold_in(key + others + keys) == none
+  alone = parser.parse(key + keys)
+  expect plan.repaired(alone, plan.as_declared(alone)).layouts[0].align == 2
+}
