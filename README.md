@@ -116,9 +116,9 @@ Pinning `q` at 12 gets it repaired. So if a refused record holds others, try ord
 fields by hand.
 
 ## What's proved, checked and tested
-The proofs start at the parsed declarations, and stop at the layouts and costs that the report is
-printed from. They take the machine to be as src/bounds.stet describes it. src/rules.stet has their
-exact wording.
+The proofs start at the parsed declarations, and stop at the layouts, costs and pins that the output
+is printed from. They take the machine to be as src/bounds.stet describes it. src/rules.stet and
+src/outside.stet have their exact wording.
 
 Proved of every repair that's returned:
 - **Nothing is exposed.** At every aligned address where a record fits, a pointer to a protected
@@ -142,6 +142,9 @@ Also proved:
 - The reach that's worked out for a field is just the machine's worst rounding on each side, over
   the addresses that the record's alignment allows.
 - The fields that are found to be exposed are just those that are.
+- If a pin is found to keep a record from an alignment, it really does. That field is pinned at that
+  offset, which isn't a multiple of the alignment, and every layout of the file that keeps its pins
+  aligns that record less.
 
 Checked on every run: that rearranging a record lost or repeated no field, which the proofs above
 rely on, and that a record which grew has a field to charge. If either failed, the command would
@@ -156,7 +159,8 @@ address:
   small record is compared with a search. How `inner` is divided is only tested by examples.
 - That valid declarations are accepted, and that a repair is found. Refusals are compared with a
   search of small files. With nested records a repair can be missed, as above.
-- Which outside pin and record a refusal names, and that the refused record is repaired on its own.
+- That a refusal names an outside pin whenever it should, which pin and record it picks, and that
+  the refused record is then repaired on its own.
 - That a record of up to six fields grows no more than it has to, given the layouts of the records
   in it. A larger one that has pins, or is pinned in another, may not be the smallest possible. Each
   record is made small for its own sake, which isn't always best for one that holds it.

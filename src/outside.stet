@@ -1,11 +1,19 @@
 // Finds the pin in another record that's in the way of a refused record's repair.
 import ./bounds { Alignment, Offset }
+import ./layout { Layout }
 import ./limits
 import ./plan
 import ./records { Declarations, Record }
+import ./rules
 
 // `record` pins its `field`, whose elements are the record `inner`. Those are all positions.
 pub data Pin { record: Size, field: Size, offset: Offset, inner: Size }
+
+pub spec fn Pin.is_in(self, records: [Record]) -> Bool {
+  record = records.get(@record) else return false
+  field = record.fields.get(@field) else return false
+  field.pin == @offset and field.element == :record(@inner)
+}
 
 // The pin keeps the record `held` from being aligned to `align`.
 pub data Hold { pin: Pin, held: Size, align: Alignment }
@@ -13,6 +21,16 @@ pub data Hold { pin: Pin, held: Size, align: Alignment }
 // If the refused record is repaired on its own, returns the outside pin that allows least of those
 // that rule that repair out, and the last record that it holds down.
 pub fn hold_on(declarations: Declarations, refused: Size) -> Hold? {
+  claim if result is some(hold) {
+    hold.pin.is_in(declarations.records) and hold.pin.offset % hold.align != 0
+  }
+
+  claim every layouts: [Layout] {
+    if result is some(hold) and rules.lays_out(declarations.records, layouts) {
+      layouts[hold.held].align < hold.align
+    }
+  }
+
   records = declarations.records[..]
   is_inside = inside(records, refused)
   pins = pins_outside(records, is_inside)
@@ -25,6 +43,12 @@ pub fn hold_on(declarations: Declarations, refused: Size) -> Hold? {
     .min_by(pin => pin.offset.trailing_zeros())
   for held, is_pinned in reverse inside(records, pin.inner) {
     if is_pinned and pin.offset % aligns[held] != 0 {
+      prove every layouts: [Layout] {
+        if rules.lays_out(records, layouts) { layouts[pin.inner].align < aligns[held] }
+      } by {
+        pin_limits_align(records, layouts, pin, aligns[held])
+      }
+
       return Hold { pin, held, align: aligns[held] }
     }
   }
@@ -32,8 +56,24 @@ pub fn hold_on(declarations: Declarations, refused: Size) -> Hold? {
   panic("some record needs the alignment that the pin rules out")
 }
 
+proof fn pin_limits_align(records: [Record], layouts: [Layout], pin: Pin, align: Alignment) {
+  require pin.is_in(records), pin.offset % align != 0
+  claim if rules.lays_out(records, layouts) { layouts[pin.inner].align < align }
+
+  prove if rules.lays_out(records, layouts) { pin.offset % layouts[pin.inner].align == 0 }
+}
+
 // Returns whether each record is `outer`, or is inside it at any depth.
 fn inside(records: [Record], outer: Size) -> List<Bool> {
+  claim result.size == records.size
+  claim every layouts: [Layout] {
+    if rules.lays_out(records, layouts) {
+      every at, is_in in result {
+        if is_in { layouts[at].align <= layouts[outer].align }
+      }
+    }
+  }
+
   var is_inside = List.filled(records.size, false)
   is_inside[outer] = true
   for at, record in reverse records {
@@ -48,6 +88,8 @@ fn inside(records: [Record], outer: Size) -> List<Bool> {
 
 // Returns the pins that could hold a record down, in the order of the file.
 fn pins_outside(records: [Record], is_inside: [Bool]) -> List<Pin> {
+  claim every pin in result { pin.is_in(records) }
+
   var pins = List<Pin>()
   for at, record in records {
     if is_inside[at] { continue }

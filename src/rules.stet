@@ -54,6 +54,12 @@ pub spec fn keeps_attributes(record: Record, laid_out: Layout) -> Bool {
   laid_out.align % record.align == 0 and (not record.is_ordered or laid_out.is_in_order())
 }
 
+// Whether these layouts have all of the records' fields and pins, whoever chose them, safe or not.
+pub spec fn lays_out(records: [Record], layouts: [Layout]) -> Bool {
+  layouts.size == records.size
+    and every at, record in records { has_fields(record, layouts[at], layouts[..at]) }
+}
+
 // These are the layouts that the file declares, before any repair.
 pub spec fn are_declared(file: Declarations, layouts: [Layout]) -> Bool {
   layouts.size == file.records.size
