@@ -158,6 +158,8 @@ pub fn place(slots: [Slot], least_align: Alignment) -> Layout fails Misfit {
   var bytes_end: Offset = 0, padding_end: Offset = 0
   for at, slot in slots {
     invariant every placed in places { placed.is_in_place(align) and placed.end() <= bytes_end }
+
+    // This is `is_tight`, for the slots so far.
     invariant every done in 0..at {
       slots[done].align <= align and is_earliest(places, slots, done)
     }

@@ -65,7 +65,7 @@ proof fn is_needed(
 
   // With the record at either address, the machine picks this very granule.
   prove is_worst(late + offset, size, align, granule)
-  prove is_worst(early + offset, size, align, granule)
+  prove is_worst(early + offset, size, align, granule)  // The same goes for the other address.
   picks_it(encoding, late, offset, size, align, exponent)
   picks_it(encoding, early, offset, size, align, exponent)
 }
@@ -98,7 +98,7 @@ proof fn picks_it(
   if chosen < exponent {
     // The address is the worst for the smaller granule too, whichever end makes it so.
     finer_rounds_less(address, chosen, exponent)
-    finer_rounds_less(address + size - 1, chosen, exponent)
+    finer_rounds_less(address + size - 1, chosen, exponent)  // This is the field's last byte.
     worst_count(record, offset, size, align, chosen)
     prove is_too_fine(encoding, offset, size, align, chosen)
   }
