@@ -57,6 +57,8 @@
   of those that it holds down. If no pin holds one down, nothing is added.
 - Costs are charged one change at a time: inner records' repairs first, and then exposed fields in
   the order declared. So where two fields need the same padding, the first pays.
+- A change that leaves the half-repaired record with no layout pays for the growth up to the next
+  change that has one. No change pays for bytes that a later one wins back.
 - A field that exposed nothing as declared has a `cost` of 0. If another's repair shifts it and it
   has to be aligned again, the other pays. If its own inner record grew, that's all under `inner`.
 - An exposure gives the worst case on each side, which may be at two different addresses. It's listed

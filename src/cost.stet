@@ -47,7 +47,8 @@ pub fn share_out(job: Job, repaired: Layout) -> List<Cost> {
   }
 
   // A layout that's good enough after a change was good enough before it, so no change is charged
-  // for bytes that a later one wins back.
+  // for bytes that a later one wins back. A change that leaves the record with no layout pays for
+  // the growth up to the next change that has one.
   var after: Int = repaired.size
   for at, change in reverse changes {
     invariant costs.sum(cost => cost.own + cost.inner) == repaired.size - after

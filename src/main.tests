@@ -72,6 +72,47 @@ test "shows strides, pins, exact bounds and the costs of inner records" with sce
   with_tool(() => { expect run_on("", records) == printed(expected) })
 }
 
+test "growth is shown under the field that grew, and not the one that shrank" with scenarios {
+  records = `
+    record Grows { big: u8[3000] protected; }
+    record Shrinks { a: u8; x: u64; b: u8; y: u64; c: u8; big: u8[1007] protected; }
+    record Both ordered { g: Grows; s: Shrinks; end: u64[2] at 4040; }
+    `
+  expected = `
+    record Grows
+    declared: 3000 bytes aligned to 1
+    exposure: big can reach 15 bytes before the record, 15 bytes past the record
+    repaired: 3008 bytes aligned to 16 (+8)
+    offset  was  size  cost  inner  field      type      bounds   notes
+         0    0  3000     8         big        u8[3000]  0..3008
+      3000          8               (padding)
+
+    record Shrinks
+    declared: 1040 bytes aligned to 8
+    exposure: big can reach 1 byte of c
+    repaired: 1032 bytes aligned to 8 (-8)
+    offset  was  size  cost  inner  field      type      bounds    notes
+         0    8     8               x          u64
+         8   24     8               y          u64
+        16   33  1007     0         big        u8[1007]  16..1024
+      1023          1               (padding)
+      1024    0     1               a          u8
+      1025   16     1               b          u8
+      1026   32     1               c          u8
+      1027          5               (padding)
+
+    record Both
+    declared: 4056 bytes aligned to 8
+    repaired: 4064 bytes aligned to 16 (+8)
+    offset   was  size  cost  inner  field      type     bounds  notes
+         0     0  3008            8  g          Grows
+      3008  3000  1032            0  s          Shrinks
+      4040  4040    16               end        u64[2]           pinned
+      4056           8               (padding)
+    `
+  with_tool(() => { expect run_on("", records) == printed(expected) })
+}
+
 test "a record that can't be repaired exits with 1, and prints no layout" with scenarios {
   with_tool(() => {
     expect run_on("", `record A { a: u8; } record B { a: u8[1001] protected at 0; b: u8 at 1001; }`)
