@@ -155,8 +155,9 @@ address:
 - Parsing, printing and exit codes. The tests read the printed report back, and judge each row.
 - Which bytes of which neighbors an exposed field is said to reach.
 - That the padding next to an inexact field is no more than it needs.
-- How a record's growth is divided among the fields that may be charged for it. Each `cost` in a
-  small record is compared with a search. How `inner` is divided is only tested by examples.
+- How a record's growth is divided among the fields that may be charged for it. Each `cost` and
+  `inner` in a small record that no other holds is compared with a search, also where the record
+  has no layout while it's half repaired.
 - That valid declarations are accepted, and that a repair is found. Refusals are compared with a
   search of small files. With nested records a repair can be missed, as above.
 - That a refusal names an outside pin whenever it should, which pin and record it picks, and that

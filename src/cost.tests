@@ -1,4 +1,4 @@
-import ./audit
+import ./audit { Sketch }
 import ./parser
 import ./plan
 import ./records { Declarations }
@@ -103,13 +103,74 @@ test "an exposed field pays what protecting it adds to the smallest safe layout"
   expect charged > 1000
 }
 
-// Whether this field of the first record exposes anything as it's declared.
+// Whether this field of the last record exposes anything as it's declared.
 fn is_exposed(take file: Declarations, field: Size) -> Bool {
-  for other in 0..file.records[0].fields.size {
-    if other != field { file.records[0].fields[other].is_protected = false }
+  last = file.records.size - 1
+  for at in 0..=last {
+    for other in 0..file.records[at].fields.size {
+      if (at, other) != (last, field) { file.records[at].fields[other].is_protected = false }
+    }
   }
 
-  audit.exposes(file, audit.as_in_c(file), 0)
+  audit.exposes(file, audit.as_in_c(file), last)
+}
+
+// One change to a record, and the least size that the record can have after it.
+data Step { field: Size, is_inner: Bool, size: Int? }
+
+// Repairs the last record a change at a time, given the repaired layouts of those before it.
+fn steps_of(take file: Declarations, repaired: [Sketch]) -> List<Step> {
+  last = file.records.size - 1
+  declared = audit.as_in_c(file)
+  exposed = declared[last].places.map(place => place.field).filter(field => is_exposed(file, field))
+  for field in exposed { file.records[last].fields[field].is_protected = false }
+
+  // Each inner record is here twice, so that one field at a time can be given its repaired layout.
+  shapes = copy declared[..last] + copy repaired[..last]
+  var steps = List<Step>()
+  for field in 0..file.records[last].fields.size {
+    :record(inner) = file.records[last].fields[field].element else continue
+    file.records[last].fields[field].element = :record(last + inner)
+    steps.push(Step { field, is_inner: true, size: search.least_size(file, shapes, last) })
+  }
+
+  for field in exposed {
+    file.records[last].fields[field].is_protected = true
+    steps.push(Step { field, is_inner: false, size: search.least_size(file, shapes, last) })
+  }
+
+  steps
+}
+
+test "each inner record pays what it adds, even where it leaves its holder with no layout" {
+  var shared = 0, stranded = 0, won_back = 0
+  for seed in 0..30_000 {
+    file = samples.one_holder(u64(seed))
+    last = file.records.size - 1
+    repairs = plan.repaired(file, plan.as_declared(file)) catch _ { continue }
+    steps = steps_of(file, audit.sketches(repairs.layouts))
+
+    var expected = List.filled(file.records[last].fields.size, Cost {})
+    var paid_up_to = audit.as_in_c(file)[last].size
+    for at, step in steps {
+      kept = steps[at..].filter_map(later => later.size).min() else panic("there's a repair")
+      added = max(0, kept - paid_up_to)
+      paid_up_to += added
+      if step.is_inner {
+        expected[step.field].inner = added
+      } else {
+        expected[step.field].own = added
+      }
+
+      if step.size is none and added > 0 { stranded += 1 }
+      if step.size is some(size) and size > paid_up_to { won_back += 1 }
+    }
+
+    expect repairs.costs[last] == expected
+    if expected.count(cost => cost.inner > 0) > 1 { shared += 1 }
+  }
+
+  expect shared > 1000 and stranded > 40 and won_back > 300
 }
 
 test "adding slots up gives the same sizes as arranging them" {

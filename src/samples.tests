@@ -31,6 +31,60 @@ pub fn declarations(seed: u64, has_pins: Bool, scale: Scale = Scale {}) -> Decla
 // Some of those pin what they hold, and some have just enough room for its repair.
 pub fn nested(seed: u64) -> Declarations {
   var rng = random.new(seed)
+  var made = keys(edit rng)
+  first_holder = made.records.size
+  for at in first_holder..first_holder + 3 + rng.below(4) {
+    has_pins = rng.below(2) == 0
+    made.records.push(Record { name: "R{at}", fields: [], is_ordered: true })
+    for number in 0..1 + rng.below(3) {
+      made.records[at].fields.push(held("f{number}", at, edit rng))
+      if has_pins { pin_last_field(edit made, Scale {}, edit rng) }
+    }
+
+    if not has_pins and rng.below(2) == 0 { pin_end(edit made) }
+  }
+
+  made
+}
+
+// Returns a few records that grow or shrink when they're repaired, and one that holds several of
+// them. It often has just enough room before a pin, and so none while it's half repaired.
+pub fn one_holder(seed: u64) -> Declarations {
+  var rng = random.new(seed)
+  var made = keys(edit rng)
+  if rng.below(4) > 0 { made.records[0].fields = shrinking(edit rng) }
+
+  at = made.records.size
+  made.records.push(Record { name: "Holder", fields: [], is_ordered: rng.below(3) > 0 })
+  for number in 0..2 + rng.below(3) {
+    made.records[at].fields.push(
+      if rng.below(4) == 0 {
+        field("f{number}", at, tiny, edit rng)
+      } else {
+        held("f{number}", at, edit rng)
+      }
+    )
+  }
+
+  if rng.below(3) > 0 { pin_end(edit made) }
+  made
+}
+
+// Returns fields that end with an array which has no room to be padded. So they're likely to be
+// reordered, which wins back the gaps before the words.
+fn shrinking(edit rng: random.Rng) -> List<Field> {
+  var fields = List<Field>()
+  for at, scalar in [Scalar.u8, :u32, :u8, :u32, :u8, :u8] {
+    fields.push(Field { name: "f{at}", element: :scalar(scalar) })
+  }
+
+  fields[5].dimensions = [3 + 4 * rng.below(5)]
+  fields[5].is_protected = true
+  fields
+}
+
+// Returns two or three records, each of one protected array.
+fn keys(edit rng: random.Rng) -> Declarations {
   encoding = Encoding { mantissa: 2 + rng.below(2), step: 1 + rng.below(2) }
   var made = Declarations { encoding, records: [] }
   for at in 0..2 + rng.below(2) {
@@ -43,18 +97,6 @@ pub fn nested(seed: u64) -> Declarations {
     }
 
     made.records.push(Record { name: "R{at}", fields: [key] })
-  }
-
-  first_holder = made.records.size
-  for at in first_holder..first_holder + 3 + rng.below(4) {
-    has_pins = rng.below(2) == 0
-    made.records.push(Record { name: "R{at}", fields: [], is_ordered: true })
-    for number in 0..1 + rng.below(3) {
-      made.records[at].fields.push(held("f{number}", at, edit rng))
-      if has_pins { pin_last_field(edit made, Scale {}, edit rng) }
-    }
-
-    if not has_pins and rng.below(2) == 0 { pin_end(edit made) }
   }
 
   made
