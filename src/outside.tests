@@ -38,6 +38,18 @@ test "an inner record's alignment is the one that it has in the refused record's
     == "C.a keeps A from 4"
 }
 
+// Even on its own, Tight only fits once Loose is reordered.
+test "a record counts as repaired on its own even if those inside it have to give way" {
+  records = `
+    bounds mantissa 8;
+    record Key { big: u8[1001] protected; }
+    record Loose { a: u8; big: u8[1001] protected; b: u64; c: u8; }
+    record Tight ordered { keys: Key[2]; tag: u8[6]; loose: Loose; end: u8 at 3032; }
+    record Odd { key: Key at 1; }
+    `
+  expect hold_in(records) == "Odd.key keeps Key from 4"
+}
+
 test "a record that's too large only because of an outside pin has that pin named" {
   expect hold_in(`
     bounds mantissa 8;
