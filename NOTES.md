@@ -1,20 +1,7 @@
 # Notes
 
 ## Open questions
-- **What is the bounds encoding?** The spec names none. Here a pointer holds a length of `mantissa`
-  bits, counted in granules, and an exponent that picks the granule. The machine uses the smallest
-  granule that can cover the range, and rounds both ends outward. Addresses have 48 bits.
-- **Where is a record?** Rounding depends on the address, which a declaration doesn't give. So a
-  record may be at any multiple of its alignment, with anything beside it. Bounds are "exact" only
-  if they're exact at all those addresses, and bounds that leave the record are an exposure.
-- **What if a pin and a protection can't both be kept?** The command says so and prints no layout.
-- **Must every file that has a safe layout be repaired?** Finding the smallest layout around pins is
-  bin packing, so past six fields the command doesn't try them all. A record can be refused because
-  one inside it came out larger or more aligned than it had to. README.md has examples.
-- **May bounds leave their record, into the padding of one that holds it?** Here they may not, since
-  a record has one layout wherever it's used. So `A { big: u8[1000] protected at 0; }` is refused if
-  another record pins it at 1, even where nothing is beside it. Allowing that would make a record
-  safe only inside certain holders.
+None.
 
 ## Rules that always hold
 1. A pointer to a protected field reaches all of that field.
@@ -29,6 +16,14 @@
    is repaired on its own.
 
 ## Other rules
+- Addresses have 48 bits, and README.md gives the bounds encoding.
+- A record may be at any multiple of its alignment, with anything beside it. Bounds are "exact" only
+  if they're exact at all those addresses.
+- Bounds may never leave their record, even into a holder's padding. If they do, that's an exposure.
+  So `A { big: u8[1000] protected at 0; }` is refused if another record pins it at 1.
+- If a pin and a protection can't both be kept, the command says so and prints no layout.
+- A nested file that has a safe layout may be refused, so long as README.md gives the limit. No
+  wider search is wanted, and the times in README.md are acceptable.
 - Fields are declared in order of offset, so a pin that's before the end of the field above it, or
   off its type's alignment, is bad input. So are an empty record and an array of no elements.
 - A record or an array may be as large as the address space, 2^48 bytes.
