@@ -94,7 +94,8 @@ is refused with these words, on one line:
     Slot.f is pinned at 4, which keeps Frame from being aligned to 8
 
 With `f` at 8, it's repaired. Only one such pin is named, the one that allows the least alignment,
-so there may be others to move.
+so there may be others to move. None is named if the record is refused on its own too, or if no pin
+rules out its alignments, as when a record inside it was aligned less to make room in another.
 
 With nested records, **a file that has a safe layout can be refused**. The command packs the inner
 records and aligns them less to make room, but it only tries every order of one that has up to six
@@ -174,4 +175,5 @@ field that may have a cost, so the time grows with the square of their number: a
 
 If a pin is in the way of an inner record's repair, the file is laid out again, up to about 50
 times. Files of a million fields that were refused after some 40 of those tries took 12 to 23
-seconds.
+seconds. If a record outside the refused one pins a record, the refused one is also laid out on its
+own, which can take as long again.

@@ -18,13 +18,14 @@ pub spec fn Pin.is_in(self, records: [Record]) -> Bool {
 // The pin keeps the record `held` from being aligned to `align`.
 pub data Hold { pin: Pin, held: Size, align: Alignment }
 
-// If the refused record is repaired on its own, returns the outside pin that allows least of those
-// that rule that repair out, and the last record that it holds down.
+// Repairs the refused record on its own, and returns an outside pin that rules that repair out.
+// It's the first of those that allow the least alignment, with the last record that it holds down.
 pub fn hold_on(declarations: Declarations, refused: Size) -> Hold? {
   claim if result is some(hold) {
     hold.pin.is_in(declarations.records) and hold.pin.offset % hold.align != 0
   }
 
+  // The pin really is in the way, however the file is laid out.
   claim every layouts: [Layout] {
     if result is some(hold) and rules.lays_out(declarations.records, layouts) {
       layouts[hold.held].align < hold.align
@@ -41,8 +42,8 @@ pub fn hold_on(declarations: Declarations, refused: Size) -> Hold? {
   pin = try pins
     .filter(pin => pin.offset % needed[pin.inner] != 0)
     .min_by(pin => pin.offset.trailing_zeros())
-  for held, is_pinned in reverse inside(records, pin.inner) {
-    if is_pinned and pin.offset % aligns[held] != 0 {
+  for held, is_under_pin in reverse inside(records, pin.inner) {
+    if is_under_pin and pin.offset % aligns[held] != 0 {
       prove every layouts: [Layout] {
         if rules.lays_out(records, layouts) { layouts[pin.inner].align < aligns[held] }
       } by {
