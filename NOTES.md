@@ -14,6 +14,10 @@ None.
 6. The costs that I'm shown add up to what the record grew by.
 7. A pin that I'm told keeps a record from an alignment really does, and the refused record really
    is repaired on its own.
+8. What `--emit` prints declares exactly the repaired layouts: every offset, size and alignment. So
+   it passes `--check`, and emitting it again changes no byte.
+9. Emitting loses no field, protection, pin, `ordered` or comment, and adds no pin.
+10. A file without pads gets the same report as it did before there were pads, as fast.
 
 ## Other rules
 - Addresses have 48 bits, and README.md gives the bounds encoding.
@@ -24,8 +28,15 @@ None.
 - If a pin and a protection can't both be kept, the command says so and prints no layout.
 - A nested file that has a safe layout may be refused, so long as README.md gives the limit. No
   wider search is wanted, and the times in README.md are acceptable.
-- Fields are declared in order of offset, so a pin that's before the end of the field above it, or
-  off its type's alignment, is bad input. So are an empty record and an array of no elements.
+- Fields are declared in order of offset, so a pin that's before the end of a field or pad above it,
+  or off its type's alignment, is bad input. So are a record with no fields, even if it has pads,
+  and an array of no elements.
+- A pad starts just where the field or pad before it ends, and its size is written like an array's
+  count. It counts in the declared offsets and size, and bounds may reach it. The report shows each
+  whole gap as one `(padding)` row. `pad` is a field's name if a `:` comes next.
+- A record with nothing to repair keeps its pads. One that exposes something, or holds a record that
+  changed size or alignment, loses them all. Whether it grows, and what that costs, is measured from
+  its declared size, pads included.
 - A record or an array may be as large as the address space, 2^48 bytes.
 - A protected array is protected as a whole. To protect each element from the next, make it a record
   with one protected field.
@@ -58,3 +69,21 @@ None.
   has to be aligned again, the other pays. If its own inner record grew, that's all under `inner`.
 - An exposure gives the worst case on each side, which may be at two different addresses. It's listed
   once, under the record that declares the field.
+- `--emit` refuses what the report does, with the same message and exit code, and prints nothing
+  then. With `--check` too, it exits with 2.
+- It rewrites only the records that the report doesn't call `no change`, from the word `record` to
+  the `}`. Everything else is copied byte for byte, even a byte-order mark.
+- After a rewritten record's name comes `align` with the repaired alignment, if it was declared with
+  one (even `align 1`) or its fields' repaired types give less. Then comes any `ordered`.
+- Its fields are in repaired order, each on a new line, and copied exactly from the name to the `;`,
+  with any comments and line endings in between.
+- A `pad` is written only where the next field, or the record's end, would otherwise come too early,
+  so never before a pinned field. It's the whole gap, and comes before any comments that are above
+  that field or the `}`.
+- A comment straight after the `{` or a field, on the same line, stays after it, with one space
+  between. Any other that's outside a field's text, such as one before the `{` or after a pad, gets
+  its own line above the field that was declared next, or just before the `}` if none was. Those
+  keep their order. A comment runs to the end of its line, so it keeps any spaces there.
+- New lines inside the braces are indented by two spaces, and the `}` isn't indented. Blank lines
+  between fields go. New numbers are decimal. New lines end as the file's first line does, or in LF
+  if it has no ending.
