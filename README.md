@@ -75,6 +75,11 @@ So with `mantissa 8`, up to 255 bytes are exact anywhere, and 1001 bytes are rou
 | `name: u8[4][100];` | an array |
 | `name: u8[1001] protected;` | a field whose pointers mustn't reach any other |
 | `name: u32 at 0x10;` | a field that's pinned at that offset in its record |
+| `pad 3;` | bytes that belong to no field, and that bounds may reach |
+
+A pad only lasts while its record has nothing to repair. A record that exposes something, or holds
+one that changed size or alignment, loses all of its pads and is laid out afresh. So **bytes that
+must stay reserved need a field**, such as `reserved: u8[8] at 4;`.
 
 `#` begins a comment, and lines may end in LF, CR LF or CR. NOTES.md has the finer rules.
 

@@ -56,31 +56,44 @@ fn parse_record(edit scanner: Scanner, types: Map<Text, Element>) -> Record {
   }
 
   scanner.expect_token("\{")
-  var fields = List<Field>(), names = Set<Text>()
+  var fields = List<Field>(), names = Set<Text>(), pad: Offset = 0
   while not scanner.eat_token("}") {
     (field_name, at) = parse_name(edit scanner, "a field's name or \"}\"")
+    if field_name == "pad" and scanner.skip_to_token() != ':' {
+      pad = Offset.of(pad + parse_count(edit scanner))
+        else fail scanner.error_at(at, "{name} doesn't fit in 2^48 bytes")
+      scanner.expect_token(";")
+      continue
+    }
+
     if names.has(field_name) {
       fail scanner.error_at(at, "{name} already has a field named {field_name}")
     }
 
     names.add(field_name)
-    fields.push(parse_field(edit scanner, field_name, types))
+    fields.push(parse_field(edit scanner, field_name, pad, types))
+    pad = 0
   }
 
   if fields.is_empty() { fail scanner.error_at(name_at, "{name} has no fields") }
-  Record { name, fields, align: align else 1, is_ordered }
+  Record { name, fields, align: align else 1, is_ordered, pad_at_end: pad }
 }
 
 // Reads what follows a field's name.
-fn parse_field(edit scanner: Scanner, name: Str, types: Map<Text, Element>) -> Field {
+fn parse_field(
+  edit scanner: Scanner,
+  name: Str,
+  pad_before: Offset,
+  types: Map<Text, Element>,
+) -> Field {
   scanner.expect_token(":")
   (type_name, at) = parse_name(edit scanner, "a type")
   element = types.get(type_name)
     else fail scanner.error_at(at, "no type named {type_name} is declared before this record")
 
-  var field = Field { name, element }
+  var field = Field { name, element, pad_before }
   while scanner.eat_token("[") {
-    field.dimensions.push(parse_number(edit scanner, "a count from 1 to 2^48", n => Length.of(n)))
+    field.dimensions.push(parse_count(edit scanner))
     scanner.expect_token("]")
   }
 
@@ -113,6 +126,10 @@ fn parse_name(edit scanner: Scanner, expected: Str) -> (Text, Size) {
   (word, at) = next_word(edit scanner)
   if word.is_empty() or word[0].is_digit() { fail scanner.error_at(at, "expected {expected}") }
   (word, at)
+}
+
+fn parse_count(edit scanner: Scanner) -> Length {
+  parse_number(edit scanner, "a count from 1 to 2^48", n => Length.of(n))
 }
 
 // Reads a decimal or hexadecimal number, which `in_range` has to accept.

@@ -63,6 +63,38 @@ test "mistakes in numbers" {
   expect error_in_records(`record A align 12 {`) == "2:16: expected a power of two up to 2^48"
 }
 
+test "pads go anywhere among the fields, and a field or a record may still be named pad" {
+  text = `
+    bounds mantissa 8;
+    record pad { pad 1; pad 0x10; pad # not one
+      : u8; pad 2; }
+    record B { a: pad; pad 3; b: u8; }
+    `
+  expect parse(text).records == [
+    Record {
+      name: "pad",
+      fields: [Field { name: "pad", element: :scalar(:u8), pad_before: 17 }],
+      pad_at_end: 2,
+    },
+    Record {
+      name: "B",
+      fields: [
+        Field { name: "a", element: :record(0) },
+        Field { name: "b", element: :scalar(:u8), pad_before: 3 },
+      ],
+    },
+  ]
+}
+
+test "mistakes in pads" {
+  count = each("", "0", "-1", "0x", "1k", "0x1000000000001", "99999999999999999999")
+  expect error_in_records("record A \{ pad {count}; }") == "2:16: expected a count from 1 to 2^48"
+  expect error_in_records(`record A { pad 1 a: u8; }`).starts_with("2:18: expected")
+  expect error_in_records(`record A { pad 1; pad 2; }`) == "2:8: A has no fields"
+  expect error_in_records(`record A { pad 0x1000000000000; pad 1; a: u8; }`)
+    == "2:33: A doesn't fit in 2^48 bytes"
+}
+
 test "a field has one pin" {
   expect error_in_records(`record A { a: u8 at 1 at 2; }`).starts_with("2:23: expected")
 }

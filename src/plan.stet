@@ -20,10 +20,7 @@ pub fn as_declared(declarations: Declarations) -> List<Layout> fails Refusal {
 
   var layouts = List<Layout>()
   for at, record in declarations.records {
-    laid_out = layout.place(
-      members_of(record, layouts).map(member => Slot.bare(member)),
-      record.align,
-    ) catch misfit {
+    laid_out = layout.place(declared_slots(record, layouts), record.align) catch misfit {
       fail Refusal { record: at, misfit }
     }
 
@@ -32,6 +29,16 @@ pub fn as_declared(declarations: Declarations) -> List<Layout> fails Refusal {
   }
 
   layouts
+}
+
+// Only the declared layout has the pads. A repair makes its own slots, and so loses them all.
+fn declared_slots(record: Record, layouts: [Layout]) -> List<Slot> fails Misfit {
+  members_of(record, layouts).map(member => Slot {
+    member,
+    align: member.align,
+    before: record.fields[member.field].pad_before,
+    after: if member.field == record.fields.size - 1 { record.pad_at_end } else { 0 },
+  })
 }
 
 // Lays the records out so that none exposes anything.

@@ -24,6 +24,7 @@ pub data Field {
   dimensions: List<Length> = [],  // This is empty unless the field is an array.
   is_protected: Bool = false,
   pin: Offset? = none,
+  pad_before: Offset = 0,  // The total of the pads between this field and the one above it.
 }
 
 pub data Record {
@@ -31,6 +32,7 @@ pub data Record {
   fields: List<Field>,
   align: Alignment = 1,      // The record is aligned to at least this.
   is_ordered: Bool = false,  // Its fields may not be reordered.
+  pad_at_end: Offset = 0,    // The total of the pads after its last field.
 }
 
 pub data Declarations { encoding: Encoding, records: List<Record> }

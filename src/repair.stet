@@ -25,7 +25,6 @@ pub data Job {
 pub spec fn Job.is_well_formed(self) -> Bool {
   @declared.is_in_order()
     and @declared.align % @record.align == 0
-    and rules.is_as_in_c(@declared, @record.align)
     and every at, member in @members { member.field == at }
 }
 
@@ -34,16 +33,14 @@ pub fn Job.repair(self) -> Layout fails Misfit {
     result.holds(@members) and exposure.is_safe(@encoding, result)
   }
 
+  spec needs_no_repair = @declared.has_just(@members) and exposure.is_safe(@encoding, @declared)
+
   claim if succeeds and @is_well_formed() {
     rules.keeps_attributes(@record, result)
-      and rules.spares_exact_fields(@encoding, @declared, result)
+      and (needs_no_repair or rules.spares_exact_fields(@encoding, @declared, result))
   }
 
-  claim if @is_well_formed()
-      and @declared.has_just(@members)
-      and exposure.is_safe(@encoding, @declared) {
-    succeeds and result == @declared
-  }
+  claim if @is_well_formed() and needs_no_repair { succeeds and result == @declared }
 
   if @declared.has_members(@members) and exposure.find_all(@encoding, @declared).is_empty() {
     return @declared

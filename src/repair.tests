@@ -96,6 +96,16 @@ test "a record that's pinned off its granule is padded in place of being aligned
     == "b@12 size 4028 align 4"
 }
 
+test "a holder loses its pads just when the record in it changes size or alignment" {
+  holder = `record B { pad 8; a: A; pad 16; b: u8; pad 24; }`
+  kept = `record A { a: u8; big: u8[1001] protected; b: u64; }`  // Only `big` moves.
+  grown = `record A align 4 { big: u8[1001] protected; b: u8; }`
+  aligned = `record A { big: u8[1000] protected; }`
+  expect repaired(kept + holder) == "a@8 b@1040 size 1072 align 8"
+  expect repaired(grown + holder) == "a@0 b@1008 size 1012 align 4"
+  expect repaired(aligned + holder) == "a@0 b@1000 size 1004 align 4"
+}
+
 test "pins that leave no room are refused" {
   expect repaired(`record A { big: u8[1001] protected at 0; b: u8 at 1003; }`) fails plan.Refusal {
     record: 0,

@@ -28,7 +28,7 @@ pub spec fn is_repair(
   is_layout_of(record, laid_out, repaired)
     and exposure.is_safe(file.encoding, laid_out)
     and (not needs_no_repair or laid_out == was)
-    and spares_exact_fields(file.encoding, was, laid_out)
+    and (needs_no_repair or spares_exact_fields(file.encoding, was, laid_out))
     and adds_up(costs, was, laid_out)
     and charges_only_causes(file.encoding, record, was, declared, repaired, costs)
 }
@@ -69,21 +69,22 @@ pub spec fn are_declared(file: Declarations, layouts: [Layout]) -> Bool {
 pub spec fn is_as_declared(record: Record, laid_out: Layout, layouts: [Layout]) -> Bool {
   opaque
 
-  laid_out.places.size == record.fields.size
-    and laid_out.align % record.align == 0
-    and is_as_in_c(laid_out, record.align)
-    and every at, placed in laid_out.places {
-      placed.member.field == at and is_member_for(record.fields[at], placed.member, layouts)
-    }
+  laid_out.is_in_order() and is_declared_by(record, laid_out, layouts)
 }
 
-// There's no padding or alignment beyond what the types, the pins and a declared `align` call for.
-pub spec fn is_as_in_c(laid_out: Layout, least_align: Int) -> Bool {
-  (laid_out.align == least_align
+// The record's fields are in the layout's order. Each pad is there, and there's no padding or
+// alignment beyond what the pads, the types, the pins and a declared `align` call for.
+pub spec fn is_declared_by(record: Record, laid_out: Layout, layouts: [Layout]) -> Bool {
+  laid_out.places.size == record.fields.size
+    and laid_out.align % record.align == 0
+    and (laid_out.align == record.align
       or any placed in laid_out.places { placed.member.align == laid_out.align })
-    and laid_out.gap(laid_out.places.size) < laid_out.align
-    and every at, placed in laid_out.places {
-      placed.member.pin is not none or laid_out.gap(at) < placed.member.align
+    and 0 <= laid_out.gap(laid_out.places.size) - record.pad_at_end < laid_out.align
+    and every at, field in record.fields {
+      member = laid_out.places[at].member
+      is_member_for(field, member, layouts)
+        and laid_out.gap(at) >= field.pad_before
+        and (field.pin is not none or laid_out.gap(at) - field.pad_before < member.align)
     }
 }
 
