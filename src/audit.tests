@@ -45,19 +45,21 @@ pub fn shape_of(field: Field, layouts: [Sketch]) -> (Int, Int) {
   }
 }
 
-// Lays the records out as a C compiler would, with a gap before each pin.
+// Lays the records out as a C compiler would, with each pad, and a gap before each pin.
 pub fn as_in_c(file: Declarations) -> List<Sketch> {
   var layouts = List<Sketch>()
   for record in file.records {
     var places = List<Place>(), end = 0, record_align = Int(record.align)
     for at, field in record.fields {
       (size, align) = shape_of(field, layouts)
+      end += field.pad_before
       offset: Int = if field.pin is some(pin) { pin } else { end.round_up(align) }
       places.push(Place { field: at, offset, size })
       end = offset + size
       record_align = max(record_align, align)
     }
 
+    end += record.pad_at_end
     layouts.push(Sketch { size: end.round_up(record_align), align: record_align, places })
   }
 

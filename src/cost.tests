@@ -44,15 +44,23 @@ test "a safe field that needs a larger granule once its inner record grows pays 
     == [(0, 4), (0, 0), (0, 0)]
 }
 
+test "a field pays only for what the record's pads didn't already cover" {
+  expect costs_in(`record A { a: u8[1001] protected; b: u8[2003] protected; c: u8[4]; pad 6; }`)
+    == [(0, 0), (2, 0), (0, 0)]  // It's declared with 3014 bytes, and then needs 3012 and 3016.
+  expect costs_in(`record A { big: u8[1001] protected; } record B { pad 100; all: A[100]; }`)
+    == [(0, 200)]
+}
+
 test "a field pays for the one that it pushes past a pin" {
   expect costs_in(`record A { big: u8[1001] protected; a: u8[99]; b: u32 at 1100; }`)
     == [(100, 0), (0, 0), (0, 0)]
 }
 
 test "costs add up to the growth, and a field that was exact has no cost or padding of its own" {
+  scale = each(samples.Scale {}, samples.padded)
   var exact_fields = 0
   for seed in 0..2000 {
-    file = samples.declarations(u64(seed), has_pins: seed % 2 == 0)
+    file = samples.declarations(u64(seed), has_pins: seed % 2 == 0, scale)
     declared = plan.as_declared(file)
     repairs = plan.repaired(file, declared) catch _ { continue }
     for at, costs in repairs.costs {
@@ -77,10 +85,11 @@ test "costs add up to the growth, and a field that was exact has no cost or padd
 }
 
 test "an exposed field pays what protecting it adds to the smallest safe layout" {
+  scale = each(samples.tiny, samples.tiny_padded)
   is_ordered = each(false, true)
   var charged = 0
-  for seed in 0..7000 {
-    var file = samples.declarations(u64(seed), has_pins: seed % 2 == 0, scale: samples.tiny)
+  for seed in 0..10_000 {
+    var file = samples.declarations(u64(seed), has_pins: seed % 2 == 0, scale)
     file.records.truncate(1)
     file.records[0].is_ordered = is_ordered
     costs = plan.repaired(file, plan.as_declared(file)).costs[0] catch _ { continue }

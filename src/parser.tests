@@ -108,9 +108,10 @@ test "a comment ends at a lone CR" {
 }
 
 test "a file is read whole, and a mistake is on the same line, however its lines end" {
+  scale = each(samples.Scale {}, samples.padded)
   (comment, ending) = (each("", " # note"), each("\n", "\r\n", "\r"))
   for seed in 0..200 {
-    file = samples.declarations(u64(seed), has_pins: true)
+    file = samples.declarations(u64(seed), has_pins: true, scale)
     lines = samples.source(file).lines().map(line => "{line}{comment}{ending}")
     expect parse(lines.join("")) == file
     expect error_in(lines.join("") + "?") == "{lines.size + 1}:1: expected \"record\""

@@ -40,9 +40,10 @@ test "an array that's too large is refused, even if its size overflows" {
 }
 
 test "a repair breaks no rule, in any element at any address" {
+  scale = each(samples.Scale {}, samples.padded)
   var repairs = 0
   for seed in 0..2000 {
-    file = samples.declarations(u64(seed), has_pins: seed % 2 == 0)
+    file = samples.declarations(u64(seed), has_pins: seed % 2 == 0, scale)
     layouts = audit.sketches(repaired(file, as_declared(file)).layouts) catch refusal {
       expect refusal.misfit is :pin_too_early(_, _, _)
       expect seed % 2 == 0  // Only pins can stand in the way.
@@ -60,8 +61,9 @@ test "a repair breaks no rule, in any element at any address" {
 }
 
 test "exposures are found just when the audit finds them, and nothing else is repaired" {
+  scale = each(samples.Scale {}, samples.padded)
   for seed in 0..2000 {
-    file = samples.declarations(u64(seed), has_pins: true)
+    file = samples.declarations(u64(seed), has_pins: true, scale)
     declared = as_declared(file)
     records = List.filled_by(declared.size, at => Size(at))
     in_c = audit.as_in_c(file)
@@ -83,10 +85,32 @@ test "no field could be any earlier, and no record any shorter, and still be saf
   }
 }
 
+test "a record keeps all of its pads if it has nothing to repair, and otherwise none" {
+  var kept = 0, lost = 0
+  for seed in 0..4000 {
+    file = samples.declarations(u64(seed), has_pins: seed % 2 == 0, scale: samples.tiny_padded)
+    declared = audit.as_in_c(file)
+    layouts = audit.sketches(repaired(file, as_declared(file)).layouts) catch _ { continue }
+    for at, record in file.records {
+      has_pads = record.pad_at_end > 0 or record.fields.any(field => field.pad_before > 0)
+      if search.needs_no_repair(file, declared, layouts[..at]) {
+        expect layouts[at] == declared[at]
+        if has_pads { kept += 1 }
+      } else {
+        expect audit.needless_padding(file, layouts, at) == none
+        if has_pads { lost += 1 }
+      }
+    }
+  }
+
+  expect kept > 1000 and lost > 1000
+}
+
 test "protecting a field that's exact at any address changes no offset and no cost" {
+  scale = each(samples.Scale {}, samples.padded)
   var compared = 0
   for seed in 0..2000 {
-    file = samples.declarations(u64(seed), has_pins: seed % 2 == 0)
+    file = samples.declarations(u64(seed), has_pins: seed % 2 == 0, scale)
     declared = as_declared(file)
     var bare = copy file
     for at, laid_out in declared {
@@ -128,10 +152,11 @@ test "a record that may be reordered is refused only if its pinned fields alone 
 }
 
 test "a single record is refused just when the search finds no safe layout, ordered or not" {
+  scale = each(samples.tiny, samples.tiny_padded)
   is_ordered = each(false, true)
   var refusals = 0
   for seed in 0..4000 {
-    var file = samples.declarations(u64(seed), has_pins: true, scale: samples.tiny)
+    var file = samples.declarations(u64(seed), has_pins: true, scale)
     file.records.truncate(1)
     file.records[0].is_ordered = is_ordered
     if is_refused(file) { refusals += 1 }
@@ -178,7 +203,7 @@ test "sizes up to the whole address space are repaired or refused" (
 
 test "a small record grows no more than it has to, in any order and at any alignment" {
   is_ordered = each(false, true)
-  scale = each(samples.tiny, samples.Scale { ..samples.tiny, fields: 6 })
+  scale = each(samples.tiny, samples.tiny_padded, samples.Scale { ..samples.tiny, fields: 6 })
   var grown = 0
   for seed in 0..7000 {
     var file = samples.declarations(u64(seed), has_pins: seed % 2 == 0, scale)

@@ -9,10 +9,11 @@ import ./refusals
 import ./samples
 
 test "--check lists each byte that the model machine can reach, and no other" with scenarios {
+  scale = each(samples.Scale {}, samples.padded)
   var exposures_seen = 0
   scenarios.run(main.main, autostart: false, () => {
     for seed in 0..1000 {
-      file = samples.declarations(u64(seed), has_pins: seed % 2 == 0)
+      file = samples.declarations(u64(seed), has_pins: seed % 2 == 0, scale)
       var stdout = ""
       for at, declared in audit.as_in_c(file) {
         for line in expected_exposures(file, at, declared) {
@@ -30,10 +31,11 @@ test "--check lists each byte that the model machine can reach, and no other" wi
 }
 
 test "the printed layouts break no rule, and all that's said of them is true" with scenarios {
+  scale = each(samples.Scale {}, samples.padded)
   var reports = 0
   scenarios.run(main.main, autostart: false, () => {
     for seed in 0..1000 {
-      file = samples.declarations(u64(seed), has_pins: seed % 2 == 0)
+      file = samples.declarations(u64(seed), has_pins: seed % 2 == 0, scale)
       outcome = run_command("", input: samples.source(file))
       planned = plan.repaired(file, plan.as_declared(file)) catch refused {
         expect outcome == refusals.expected(file, refused)

@@ -5,10 +5,13 @@ import ./plan
 import ./records { Declarations, Field, Record, Scalar }
 
 // The most that a sample may have.
-pub data Scale { fields: Size = 6, items: Size = 70, gap: Size = 40 }
+pub data Scale { fields: Size = 6, items: Size = 70, gap: Size = 40, pad: Size = 0 }
+
+pub const padded = Scale { pad: 40 }
 
 // These are few and short enough to try in every order, and have little room before their pins.
 pub const tiny = Scale { fields: 4, items: 20, gap: 8 }
+pub const tiny_padded = Scale { ..tiny, pad: 8 }
 
 // Every result can be laid out as declared.
 pub fn declarations(seed: u64, has_pins: Bool, scale: Scale = Scale {}) -> Declarations {
@@ -20,8 +23,11 @@ pub fn declarations(seed: u64, has_pins: Bool, scale: Scale = Scale {}) -> Decla
     made.records.push(Record { name: "R{at}", fields: [], align, is_ordered: rng.below(4) == 0 })
     for number in 0..1 + rng.below(scale.fields) {
       made.records[at].fields.push(field("f{number}", at, scale, edit rng))
+      made.records[at].fields[number].pad_before = pad(scale, edit rng)
       if has_pins and rng.below(4) == 0 { pin_last_field(edit made, scale, edit rng) }
     }
+
+    made.records[at].pad_at_end = pad(scale, edit rng)
   }
 
   made
@@ -139,6 +145,10 @@ fn field(name: Str, record_count: Size, scale: Scale, edit rng: random.Rng) -> F
   Field { name, element: :scalar(scalar), dimensions, is_protected }
 }
 
+fn pad(scale: Scale, edit rng: random.Rng) -> bounds.Offset {
+  if scale.pad > 0 and rng.below(3) == 0 { 1 + rng.below(scale.pad) } else { 0 }
+}
+
 // Pins it where it falls, or somewhat later.
 fn pin_last_field(edit made: Declarations, scale: Scale, edit rng: random.Rng) {
   layouts = plan.as_declared(made) catch _ { panic("a sample is valid") }
@@ -158,12 +168,14 @@ pub fn source(file: Declarations) -> Text {
     if record.is_ordered { text.add(" ordered") }
     text.add(" \{\n")
     for declared in record.fields {
+      if declared.pad_before > 0 { text.add("  pad {declared.pad_before};\n") }
       text.add("  {declared.name}: {type_name(file, declared)}")
       if declared.is_protected { text.add(" protected") }
       if declared.pin is some(pin) { text.add(" at {pin}") }
       text.add(";\n")
     }
 
+    if record.pad_at_end > 0 { text.add("  pad {record.pad_at_end};\n") }
     text.add("}\n")
   }
 

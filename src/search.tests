@@ -15,17 +15,21 @@ pub fn has_repair(file: Declarations) -> Bool { can_finish(file, audit.as_in_c(f
 fn can_finish(file: Declarations, declared: [Sketch], done: [Sketch]) -> Bool {
   at = done.size
   if at == file.records.size { return true }
-  is_kept = file.records[at].fields.all(field => {
-    audit.shape_of(field, done) == audit.shape_of(field, declared)
-  }) and not audit.exposes(file, copy done + [declared[at]], at)
-
-  shapes: List<Sketch> = if is_kept {
+  shapes: List<Sketch> = if needs_no_repair(file, declared, done) {
     [Sketch { ..declared[at], places: [] }]
   } else {
     safe_shapes(file, done, at)
   }
 
   shapes.any(shape => can_finish(file, declared, copy done + [shape]))
+}
+
+// Whether the record after those that are `done` can stay as it's declared.
+pub fn needs_no_repair(file: Declarations, declared: [Sketch], done: [Sketch]) -> Bool {
+  at = done.size
+  file.records[at].fields.all(field => {
+    audit.shape_of(field, done) == audit.shape_of(field, declared)
+  }) and not audit.exposes(file, copy done + [declared[at]], at)
 }
 
 // Returns the record's smallest safe size, if it has a safe layout.
