@@ -4,23 +4,38 @@ import ./bounds { Alignment, Encoding, Length, Mantissa, Offset, Step }
 import ./records { Declarations, Element, Field, Record, Scalar }
 
 const word_bytes = ascii_set_where(c => c is 'a'..='z' | 'A'..='Z' | '0'..='9' | '_')
-const byte_order_mark = "\u{feff}"
+pub const byte_order_mark = "\u{feff}"
 
-pub fn parse(text: Str) -> Declarations {
-  // The scanner only ends a line at LF, so a comment would run on past a lone CR.
-  source = text.trim_prefix(byte_order_mark).replace("\r\n", "\n").replace("\r", "\n")
+// Byte offsets in the text, counted from after any byte-order mark.
+pub data Extent { start: Size, end: Size }
+
+// How a record was written.
+pub data Outline {
+  whole: Extent,         // From the word `record` through the `}`.
+  body: Extent,          // What's between the braces.
+  fields: List<Extent>,  // Each is from the field's name through its `;`.
+  has_align: Bool,       // This is true even for `align 1`.
+}
+
+pub fn parse(text: Str) -> Declarations { parse_with_outlines(text).0 }
+
+pub fn parse_with_outlines(text: Str) -> (Declarations, List<Outline>) {
+  // The scanner only ends a line at LF, so a comment would run on past a lone CR. Each ending keeps
+  // its length, so that offsets in `source` are right for the text too.
+  source = text.trim_prefix(byte_order_mark).replace("\r\n", " \n").replace("\r", "\n")
   var scanner = scan.new(source, scan.Comments { line: "#" })
   encoding = parse_encoding(edit scanner)
 
-  var records = List<Record>(), types = Map<Text, Element>()
+  var records = List<Record>(), outlines = List<Outline>(), types = Map<Text, Element>()
   for scalar in Scalar.all { types[scalar.name] = :scalar(scalar) }
   while scanner.skip_to_token() is not none {
-    record = parse_record(edit scanner, types)
+    (record, outline) = parse_record(edit scanner, types)
     types[record.name] = :record(records.size)
     records.push(record)
+    outlines.push(outline)
   }
 
-  Declarations { encoding, records }
+  (Declarations { encoding, records }, outlines)
 }
 
 fn parse_encoding(edit scanner: Scanner) -> Encoding {
@@ -37,7 +52,8 @@ fn parse_encoding(edit scanner: Scanner) -> Encoding {
   encoding
 }
 
-fn parse_record(edit scanner: Scanner, types: Map<Text, Element>) -> Record {
+fn parse_record(edit scanner: Scanner, types: Map<Text, Element>) -> (Record, Outline) {
+  start = scanner.offset()
   expect_keyword(edit scanner, "record")
   (name, name_at) = parse_name(edit scanner, "a record's name")
   if types.has(name) {
@@ -56,7 +72,8 @@ fn parse_record(edit scanner: Scanner, types: Map<Text, Element>) -> Record {
   }
 
   scanner.expect_token("\{")
-  var fields = List<Field>(), names = Set<Text>(), pad: Offset = 0
+  body_start = scanner.offset()
+  var fields = List<Field>(), extents = List<Extent>(), names = Set<Text>(), pad: Offset = 0
   while not scanner.eat_token("}") {
     (field_name, at) = parse_name(edit scanner, "a field's name or \"}\"")
     if field_name == "pad" and scanner.skip_to_token() != ':' {
@@ -72,11 +89,19 @@ fn parse_record(edit scanner: Scanner, types: Map<Text, Element>) -> Record {
 
     names.add(field_name)
     fields.push(parse_field(edit scanner, field_name, pad, types))
+    extents.push(Extent { start: at, end: scanner.offset() })
     pad = 0
   }
 
   if fields.is_empty() { fail scanner.error_at(name_at, "{name} has no fields") }
-  Record { name, fields, align: align else 1, is_ordered, pad_at_end: pad }
+  outline = Outline {
+    whole: Extent { start, end: scanner.offset() },
+    body: Extent { start: body_start, end: scanner.offset() - 1 },
+    fields: extents,
+    has_align: align is not none,
+  }
+
+  (Record { name, fields, align: align else 1, is_ordered, pad_at_end: pad }, outline)
 }
 
 // Reads what follows a field's name.

@@ -117,3 +117,15 @@ test "a file is read whole, and a mistake is on the same line, however its lines
     expect error_in(lines.join("") + "?") == "{lines.size + 1}:1: expected \"record\""
   }
 }
+
+test "an outline says where a record, its body and its fields are, however lines end" {
+  (mark, ending) = (each("", byte_order_mark), each("\n", "\r\n", "\r"))
+  field = "a # é;{ending}: u8 ;"
+  body = "{ending}pad 1; {field} b: u8;# }{ending}"
+  record = "record A # \{{ending}align 1 \{{body}}"
+  text = "bounds mantissa 8;{ending}{ending}record First \{ a: u8; } {record} # done"
+  [first, outline] = parse_with_outlines("{mark}{text}").1 else panic("there are two records")
+  expect outline.has_align and not first.has_align
+  expect ([outline.whole, outline.body] + outline.fields).map(at => "{text[at.start..at.end]}")
+    == [record, body, field, "b: u8;"]
+}
