@@ -7,6 +7,7 @@ padding and reordering, and prints what protecting each field costs.
     stet build -o tmp/padbounds
     tmp/padbounds examples/router.txt            # prints the repaired layouts
     tmp/padbounds --check examples/router.txt    # only lists the exposures
+    tmp/padbounds --emit examples/router.txt     # prints the file with its repairs written in
 
 With no file, it reads standard input. It exits with 1 if it finds no repair or `--check` finds an
 exposure, with 2 for bad input, and with 3 if output was lost. A closed pipe ends it with 141.
@@ -82,6 +83,31 @@ one that changed size or alignment, loses all of its pads and is laid out afresh
 must stay reserved need a field**, such as `reserved: u8[8] at 4;`.
 
 `#` begins a comment, and lines may end in LF, CR LF or CR. NOTES.md has the finer rules.
+
+## Writing the repair back
+`--emit` prints your file, rewritten to declare the layouts that the report shows. What it prints
+passes `--check`, and you can go on editing it and emit it again. It writes no file, and prints
+nothing if it finds no repair or the input is bad. It can't be used with `--check`. To replace a
+file, go through another, since `> router.txt` would empty it before it's read:
+
+    tmp/padbounds --emit router.txt > router.new && mv router.new router.txt
+
+Packet, from the example above, becomes:
+
+    record Packet align 4 {
+      payload: u8[1001] protected;
+      pad 3;
+      length:  u16;
+      secret:  u8;
+    }
+
+A record that the report calls `no change` is copied byte for byte, as is all that's between
+records. In the others, each field keeps its text and its comments, and old pads give way to those
+that the repair needs.
+
+**An emitted `align` is then kept like any other.** Later repairs never align the record less, even
+if the field that needed it is gone, and pinning the record off that alignment is bad input. Delete
+the `align` to have it worked out again.
 
 ## When it finds no repair
 A record that's alone in its file is refused only if no safe layout keeps its pins and any

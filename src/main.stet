@@ -1,7 +1,8 @@
-// padbounds [--check] [FILE]
+// padbounds [--check | --emit] [FILE]
 import cli
 import io
 import system
+import ./emit
 import ./outside
 import ./parser
 import ./plan
@@ -11,7 +12,8 @@ import ./report
 data Options {
   file: cli.File?,  // the declarations, or standard input if it's left out
   check: Bool,      // only list the exposures, and exit with 1 if there are any
-}
+  emit: Bool,       // print the file, rewritten to declare the repaired layouts
+} where not (check and emit), "--check and --emit can't be used together"
 
 Options is cli.Cli { file as "FILE" }
 
@@ -38,7 +40,7 @@ fn print(text: Str) {
 
 fn run(options: Options) -> u8 {
   text = read_input(options.file)
-  declarations = parser.parse(text) catch e {
+  (declarations, outlines) = parser.parse_with_outlines(text) catch e {
     fail bad_input("line {e.line}, column {e.column}: {e.message}")
   }
 
@@ -57,7 +59,12 @@ fn run(options: Options) -> u8 {
     fail Failure { trouble: :no_repair, message }
   }
 
-  print(report.repairs(declarations, declared, repairs))
+  if options.emit {
+    print(emit.file(text, outlines, declarations, declared, repairs.layouts))
+  } else {
+    print(report.repairs(declarations, declared, repairs))
+  }
+
   0
 }
 

@@ -1,0 +1,98 @@
+// Writes a file out again, with its changed records rewritten to declare their repaired layouts.
+import ./layout { Layout }
+import ./parser { Outline }
+import ./records { Declarations, Record }
+import ./redeclare
+
+const line_endings = ascii_set("\r\n")
+
+pub fn file(
+  text: Str,
+  outlines: [Outline],
+  declarations: Declarations,
+  declared: [Layout],
+  repaired: [Layout],
+) -> Text {
+  source = text.trim_prefix(parser.byte_order_mark)
+  newline = first_line_ending(source)
+  var output: Text = text[..text.size - source.size], copied: Size = 0
+  for at, record in redeclare.all(declarations, declared, repaired).records {
+    if repaired[at] == declared[at] { continue }
+    output.add(source[copied..outlines[at].whole.start])
+    output.add(record_lines(source, outlines[at], record, repaired[at]).join(newline))
+    copied = outlines[at].whole.end
+  }
+
+  output + source[copied..]
+}
+
+fn first_line_ending(source: Str) -> Str {
+  at = source.bytes.find_in(line_endings) else return "\n"
+  if source[at..].starts_with("\r\n") { "\r\n" } else { source[at..at + 1] }
+}
+
+// `record` is the new declaration, and `outline` is that of the old one.
+fn record_lines(source: Str, outline: Outline, record: Record, repaired: Layout) -> List<Text> {
+  gaps = gaps_in(source, outline)
+  align = if outline.has_align or record.align > 1 { " align {repaired.align}" } else { "" }
+  ordered = if record.is_ordered { " ordered" } else { "" }
+  var lines: List<Text> = ["record {record.name}{align}{ordered} \{{gaps[0].line_end()}"]
+  for at, field in record.fields {
+    was = repaired.places[at].member.field
+    extent = outline.fields[was]
+    add_above(edit lines, field.pad_before, gaps[was].above)
+    lines.push("  {source[extent.start..extent.end]}{gaps[was + 1].line_end()}")
+  }
+
+  add_above(edit lines, record.pad_at_end, gaps[record.fields.size].above)
+  lines.push("}")
+  lines
+}
+
+fn add_above(edit lines: List<Text>, pad: Int, comments: [Str]) {
+  if pad > 0 { lines.push("  pad {pad};") }
+  for comment in comments { lines.push("  {comment}") }
+}
+
+// The comments after a field or the `{`, and before the next field or the `}`.
+data Gap {
+  beside: Str?,      // This one stays on the line of what's before the gap.
+  above: List<Str>,  // These get lines of their own, above what's after it.
+}
+
+fn Gap.line_end(self) -> Text {
+  if @beside is some(comment) { " {comment}" } else { "" }
+}
+
+// Returns the gap before each field, in the order declared, and then the one before the `}`.
+fn gaps_in(source: Str, outline: Outline) -> List<Gap> {
+  var gaps = List<Gap>(), start = outline.body.start
+  for field in outline.fields {
+    gaps.push(gap_of(source[start..field.start]))
+    start = field.end
+  }
+
+  gaps.push(gap_of(source[start..outline.body.end]))
+
+  // Comments from before the `{` also go above the first field.
+  heading = source[outline.whole.start..outline.body.start]
+  gaps[0].above = comments_in(heading) + copy gaps[0].above
+  gaps
+}
+
+fn gap_of(text: Str) -> Gap {
+  var above = comments_in(text)
+  (lead, rest) = text.cut('#')
+  is_beside = rest is not none and lead.is_blank() and lead.bytes.find_in(line_endings) is none
+  beside = if is_beside { some(above.remove(0)) } else { none }
+  Gap { beside, above }
+}
+
+fn comments_in(text: Str) -> List<Str> {
+  var comments = List<Str>()
+  for line in text.split_in(line_endings) {
+    if line.find('#') is some(at) { comments.push(line[at..]) }
+  }
+
+  comments
+}

@@ -1,0 +1,193 @@
+// These tests run the real main on a simulated machine.
+import server/scenarios { CommandResult, run_command }
+import ./main
+
+fn with_tool(scene: fn()) { scenarios.run(main.main, autostart: false, scene) }
+
+// What's emitted also has to pass --check, and to come back unchanged if it's emitted again.
+fn expect_emitted(input: Str, output: Str) {
+  expect run_command("--emit", input) == CommandResult { stdout: output }
+  expect run_command("--check", input: output) == CommandResult {}
+  expect run_command("--emit", input: output) == CommandResult { stdout: output }
+}
+
+test "a file is printed with its repairs and its comments, and isn't written" with scenarios {
+  router = `
+    # The router's queues
+    bounds mantissa 8;
+
+    record Packet { # on the wire
+      # bytes in use
+      length:  u16;
+      payload: u8[1001] protected;   # from the peer
+
+      secret:  u8;
+    }
+
+    # One for each port
+    record Queue {
+      magic:   u32 at 0;
+      packets: Packet[60] protected;
+      key:     u8[32] protected;
+      next:    ptr;
+      # more to come
+    }
+    `
+  expected = `
+    # The router's queues
+    bounds mantissa 8;
+
+    record Packet align 4 { # on the wire
+      payload: u8[1001] protected; # from the peer
+      pad 3;
+      # bytes in use
+      length:  u16;
+      secret:  u8;
+    }
+
+    # One for each port
+    record Queue align 256 {
+      magic:   u32 at 0;
+      next:    ptr;
+      key:     u8[32] protected;
+      pad 208;
+      packets: Packet[60] protected;
+      # more to come
+    }
+    `
+  with_tool(() => {
+    scenarios.write_file("router.txt", "{router}\n")
+    expect run_command("--emit router.txt") == CommandResult { stdout: "{expected}\n" }
+    expect scenarios.read_file("router.txt") == "{router}\n"
+    expect_emitted("{router}\n", "{expected}\n")
+  })
+}
+
+test "unchanged records are copied, and new lines end as the first does" with scenarios {
+  input = `
+    bounds mantissa 8;
+    record Tag { t: u8;  u: u32; }  # kept
+    record Dma ordered align 2 { ctl: u16 at 0x0; buf: u8[0x7d1] protected; tag: Tag; end: u32 at 0x900; } # ring
+    record Two { d: Dma[2]; }
+    `
+  expected = `
+    bounds mantissa 8;
+    record Tag { t: u8;  u: u32; }  # kept
+    record Dma align 4 ordered {
+      ctl: u16 at 0x0;
+      pad 6;
+      buf: u8[0x7d1] protected;
+      pad 7;
+      tag: Tag;
+      end: u32 at 0x900;
+    } # ring
+    record Two { d: Dma[2]; }
+    `
+  (mark, ending) = (each("", "\u{feff}"), each("\n", "\r\n", "\r"))
+  with_tool(() => {
+    expect_emitted("{mark}{input.replace("\n", ending)}", "{mark}{expected.replace("\n", ending)}")
+  })
+}
+
+test "stale pads are replaced, and their comments are kept" with scenarios {
+  input = `
+    bounds mantissa 8;
+    record Packet align 4 {
+      payload: u8[1005] protected;
+      pad 1; # was enough
+      length: u16;
+      secret: u8;
+    }
+    record Blob { big: u8[1000] protected; }
+    record Odd { tag: u8; pad 0x2; blob: Blob at 5; pad 40; }
+    `
+  expected = `
+    bounds mantissa 8;
+    record Packet align 4 {
+      payload: u8[1005] protected;
+      pad 3;
+      # was enough
+      length: u16;
+      secret: u8;
+    }
+    record Blob {
+      pad 3;
+      big: u8[1000] protected;
+      pad 3;
+    }
+    record Odd {
+      tag: u8;
+      blob: Blob at 5;
+    }
+    `
+  with_tool(() => expect_emitted("{input}\n", "{expected}\n"))
+}
+
+test "a comment in a field stays there, and any other goes above the next field" with scenarios {
+  input = `
+    bounds mantissa 8;
+    record # one {
+      A # two
+    {# three
+      pad # four
+        1; # five
+      a # six ;
+          : u8;# seven } # still seven
+      # eight
+      pad: u8[1001] protected; z: u8; pad 1; # nine
+    }
+    `
+  expected = `
+    bounds mantissa 8;
+    record A align 4 { # three
+      # eight
+      pad: u8[1001] protected;
+      pad 3;
+      # one {
+      # two
+      # four
+      # five
+      a # six ;
+          : u8; # seven } # still seven
+      z: u8;
+      # nine
+    }
+    `
+  with_tool(() => expect_emitted(input, expected))
+}
+
+test "an align is written if one was declared, even where the types give as much" with scenarios {
+  (declared, written) = each(("", ""), ("align 1 ", "align 8 "), ("align 0x10 ", "align 16 "))
+  with_tool(
+    () => expect_emitted(
+      "bounds mantissa 8; record A {declared}\{ a: u8; b: u8[1001] protected; c: u64; }",
+      "bounds mantissa 8; record A {written}\{\n"
+        + "  a: u8;\n  pad 3;\n  b: u8[1001] protected;\n  c: u64;\n}",
+    )
+  )
+}
+
+test "refusals and bad input get the report's messages and exit codes" with scenarios {
+  frame = `record Frame { body: u8[1500] protected at 0; crc: u32; }`
+  (records, exit_code, named) = each(
+    (frame + `record Slot { len: u32 at 0; f: Frame at 4; }`, 1, "Slot.f"),
+    (`record Regs { ctl: u32; pad 8; irq: u32 at 8; }`, 2, "Regs.irq"),
+    (`record Empty { pad 8; }`, 2, "Empty has no fields"),
+  )
+  input = "bounds mantissa 8;\n{records}"
+  with_tool(() => {
+    outcome = run_command("--emit", input)
+    expect outcome == run_command("", input)
+    expect outcome.exit_code == exit_code
+      and outcome.stdout == ""
+      and outcome.stderr.contains(named)
+  })
+}
+
+test "--emit can't be used with --check" with scenarios {
+  with_tool(() => {
+    outcome = run_command(each("--emit --check", "--check --emit"), input: "bounds mantissa 8;")
+    expect outcome.exit_code == 2 and outcome.stdout == ""
+    expect outcome.stderr.contains("--check and --emit can't be used together")
+  })
+}
