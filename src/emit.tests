@@ -1,6 +1,10 @@
 // These tests run the real main on a simulated machine.
 import server/scenarios { CommandResult, run_command }
+import ./audit { Sketch }
 import ./main
+import ./printout { Section }
+import ./samples
+import ./untidy { WrittenRecord }
 
 fn with_tool(scene: fn()) { scenarios.run(main.main, autostart: false, scene) }
 
@@ -190,4 +194,125 @@ test "--emit can't be used with --check" with scenarios {
     expect outcome.exit_code == 2 and outcome.stdout == ""
     expect outcome.stderr.contains("--check and --emit can't be used together")
   })
+}
+
+test "an untidy file is emitted as the model says, and declares what was reported" with scenarios {
+  scale = each(samples.Scale {}, samples.padded)
+  var kept = 0, rewritten = 0, refused = 0
+  with_tool(() => {
+    for seed in 0..600 {
+      var drawn = samples.declarations(u64(seed), has_pins: seed % 2 == 0, scale)
+      if seed % 3 == 0 {
+        drawn.records[0].name = "pad"
+        drawn.records[0].fields[0].name = "pad"
+      }
+
+      written = untidy.write(drawn, u64(seed))
+      reported = run_command("", input: written.text)
+      if reported.exit_code == 1 {
+        expect run_command("--emit", input: written.text) == reported
+        refused += 1
+        continue
+      }
+
+      sections = printout.sections(reported.stdout)
+      var expected = copy written.text
+      for at, record in reverse written.records {
+        if sections[at].summary.has("repaired: no change") {
+          kept += 1
+          continue
+        }
+
+        rewritten += 1
+        lines = expected_lines(drawn, sections, at, record).join(expected_ending(written.text))
+        expected = "{expected[..record.start]}{lines}{expected[record.end..]}"
+      }
+
+      expect_emitted(written.text, expected)
+      expect_declares(parser.parse(expected), drawn, sections)
+    }
+  })
+
+  expect kept > 200 and rewritten > 400 and refused > 10
+}
+
+// The new file has to give each field and record what the report did, with nothing lost or added.
+fn expect_declares(new_file: Declarations, old_file: Declarations, sections: [Section]) {
+  expect new_file.encoding == old_file.encoding and new_file.records.size == old_file.records.size
+  for at, sketch in audit.as_in_c(new_file) {
+    (new_record, old_record) = (new_file.records[at], old_file.records[at])
+    expect sketch.size == sections[at].size and sketch.align == sections[at].align
+    expect sketch.places.map(
+      place => ("{new_record.fields[place.field].name}", place.offset, place.size)
+    ) == field_rows(sections[at]).map(row => ("{row.field}", row.offset, row.size))
+    expect new_record.name == old_record.name and new_record.is_ordered == old_record.is_ordered
+    expect without_pads(new_record) == without_pads(old_record)
+  }
+}
+
+fn field_rows(section: Section) -> List<printout.Row> {
+  section.rows.filter(row => row.field != "(padding)")
+}
+
+fn without_pads(record: Record) -> List<records.Field> {
+  record.fields
+    .map(field => records.Field { ..field, pad_before: 0 })
+    .sorted_by(field => field.name[..])
+}
+
+fn expected_ending(text: Str) -> Text {
+  for at, byte in text.bytes {
+    if byte == '\n' { break }
+    if byte == '\r' {
+      return if text.get(at + 1) == '\n' { "\r\n" } else { "\r" }
+    }
+  }
+
+  "\n"
+}
+
+// Rewrites a record from the words of NOTES.md, going by the rows of its report.
+fn expected_lines(
+  drawn: Declarations,
+  sections: [Section],
+  at: Size,
+  written: WrittenRecord,
+) -> List<Text> {
+  (record, section) = (drawn.records[at], sections[at])
+  shapes = sections.map(each => Sketch { size: each.size, align: each.align, places: [] })
+  var heading = "record {record.name}"
+  if written.has_align
+      or record.fields.all(field => audit.shape_of(field, shapes).1 < section.align) {
+    heading.add(" align {section.align}")
+  }
+
+  if record.is_ordered { heading.add(" ordered") }
+  var lines: List<Text> = ["{heading} \{{comment_after(written, 0)}"], end = 0
+  for row in field_rows(section) {
+    number = record.fields.find_where(field => field.name == row.field) else panic("no such field")
+    field = record.fields[number]
+    if field.pin is none and end.round_up(audit.shape_of(field, shapes).1) != row.offset {
+      lines.push("  pad {row.offset - end};")
+    }
+
+    lines.append(comment_lines(written, number))
+    lines.push("  {written.fields[number]}{comment_after(written, number + 1)}")
+    end = row.offset + row.size
+  }
+
+  if end.round_up(section.align) != section.size { lines.push("  pad {section.size - end};") }
+  lines + comment_lines(written, record.fields.size) + ["}"]
+}
+
+fn comment_after(written: WrittenRecord, fields_above: Size) -> Text {
+  written.comments
+    .filter(comment => comment.fields_above == fields_above and comment.is_straight_after)
+    .map(comment => " {comment.text}")
+    .join("")
+}
+
+fn comment_lines(written: WrittenRecord, fields_above: Size) -> List<Text> {
+  written.comments
+    .filter(comment => comment.fields_above == fields_above and not comment.is_straight_after)
+    .map(comment => "  {comment.text}")
 }
