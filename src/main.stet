@@ -40,7 +40,10 @@ fn print(text: Str) {
 
 fn run(options: Options) -> u8 {
   text = read_input(options.file)
-  (declarations, outlines) = parser.parse_with_outlines(text) catch e {
+  var outlines = List<parser.Outline>()  // Keeping these would slow a report down.
+  declarations = parser.parse_and_outline(text, outline => {
+    if options.emit { outlines.push(outline) }
+  }) catch e {
     fail bad_input("line {e.line}, column {e.column}: {e.message}")
   }
 

@@ -17,25 +17,28 @@ pub data Outline {
   has_align: Bool,       // This is true even for `align 1`.
 }
 
-pub fn parse(text: Str) -> Declarations { parse_with_outlines(text).0 }
+pub fn parse(text: Str) -> Declarations {
+  parse_and_outline(text, _ => {})
+}
 
-pub fn parse_with_outlines(text: Str) -> (Declarations, List<Outline>) {
+// Passes on each record's outline in turn.
+pub fn parse_and_outline(text: Str, note: fn(Outline)) -> Declarations {
   // The scanner only ends a line at LF, so a comment would run on past a lone CR. Each ending keeps
   // its length, so that offsets in `source` are right for the text too.
   source = text.trim_prefix(byte_order_mark).replace("\r\n", " \n").replace("\r", "\n")
   var scanner = scan.new(source, scan.Comments { line: "#" })
   encoding = parse_encoding(edit scanner)
 
-  var records = List<Record>(), outlines = List<Outline>(), types = Map<Text, Element>()
+  var records = List<Record>(), types = Map<Text, Element>()
   for scalar in Scalar.all { types[scalar.name] = :scalar(scalar) }
   while scanner.skip_to_token() is not none {
     (record, outline) = parse_record(edit scanner, types)
     types[record.name] = :record(records.size)
     records.push(record)
-    outlines.push(outline)
+    note(outline)
   }
 
-  (Declarations { encoding, records }, outlines)
+  Declarations { encoding, records }
 }
 
 fn parse_encoding(edit scanner: Scanner) -> Encoding {

@@ -124,7 +124,9 @@ test "an outline says where a record, its body and its fields are, however lines
   body = "{ending}pad 1; {field} b: u8;# }{ending}"
   record = "record A # \{{ending}align 1 \{{body}}"
   text = "bounds mantissa 8;{ending}{ending}record First \{ a: u8; } {record} # done"
-  [first, outline] = parse_with_outlines("{mark}{text}").1 else panic("there are two records")
+  var outlines = List<Outline>()
+  _ = parse_and_outline("{mark}{text}", outline => outlines.push(outline))
+  [first, outline] = outlines else panic("there are two records")
   expect outline.has_align and not first.has_align
   expect ([outline.whole, outline.body] + outline.fields).map(at => "{text[at.start..at.end]}")
     == [record, body, field, "b: u8;"]
