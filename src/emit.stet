@@ -2,21 +2,20 @@
 import ./layout { Layout }
 import ./parser { Outline }
 import ./records { Declarations, Record }
-import ./redeclare
 
 const line_endings = ascii_set("\r\n")
 
 pub fn file(
   text: Str,
   outlines: [Outline],
-  declarations: Declarations,
+  redeclared: Declarations,
   declared: [Layout],
   repaired: [Layout],
 ) -> Text {
   source = text.trim_prefix(parser.byte_order_mark)
   newline = first_line_ending(source)
   var output: Text = text[..text.size - source.size], copied: Size = 0
-  for at, record in redeclare.all(declarations, declared, repaired).records {
+  for at, record in redeclared.records {
     if repaired[at] == declared[at] { continue }
     output.add(source[copied..outlines[at].whole.start])
     output.add(record_lines(source, outlines[at], record, repaired[at]).join(newline))

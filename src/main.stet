@@ -6,6 +6,7 @@ import ./emit
 import ./outside
 import ./parser
 import ./plan
+import ./redeclare
 import ./report
 
 // Lays out records so that a pointer to a protected field can't reach its neighbors.
@@ -63,7 +64,8 @@ fn run(options: Options) -> u8 {
   }
 
   if options.emit {
-    print(emit.file(text, outlines, declarations, declared, repairs.layouts))
+    redeclared = redeclare.all(declarations, declared, repairs.layouts)
+    print(emit.file(text, outlines, redeclared, declared, repairs.layouts))
   } else {
     print(report.repairs(declarations, declared, repairs))
   }

@@ -1,8 +1,9 @@
-// What the claims of plan.stet mean. It's written from NOTES.md, and none of it is built.
+// What the claims of plan.stet and redeclare.stet mean. It's written from NOTES.md, and none of it
+// is built.
 //
 // Start at `is_repair` and `is_safe_anywhere`. A list of layouts is in the order of the file's
 // records, and may stop short of the one that's being judged.
-part proofs/elements, proofs/slots
+part proofs/elements, proofs/one_layout, proofs/slots
 
 import ./bounds { Alignment, Encoding, Length, Offset, Reach, Start, address_space }
 import ./cost { Cost }
@@ -85,6 +86,38 @@ pub spec fn is_declared_by(record: Record, laid_out: Layout, layouts: [Layout]) 
       is_member_for(field, member, layouts)
         and laid_out.gap(at) >= field.pad_before
         and (field.pin is not none or laid_out.gap(at) - field.pad_before < member.align)
+    }
+}
+
+// The new record has each of the old one's fields, at its position in the layout, and no others.
+pub spec fn loses_nothing(was: Record, now: Record, laid_out: Layout) -> Bool {
+  now.name == was.name
+    and now.is_ordered == was.is_ordered
+    and now.fields.size == was.fields.size == laid_out.places.size
+    and every number, field in was.fields {
+      any at, placed in laid_out.places {
+        placed.member.field == number and differ_only_in_pads(field, now.fields[at])
+      }
+    }
+}
+
+pub spec fn differ_only_in_pads(a: Field, b: Field) -> Bool {
+  Field { ..a, pad_before: b.pad_before } == b
+}
+
+// Every offset, size and alignment is the same.
+pub spec fn are_alike(these: [Layout], those: [Layout]) -> Bool {
+  these.size == those.size and every at, laid_out in these { is_like(laid_out, those[at]) }
+}
+
+spec fn is_like(a: Layout, b: Layout) -> Bool {
+  a.size == b.size
+    and a.align == b.align
+    and a.places.size == b.places.size
+    and every at, placed in a.places {
+      other = b.places[at]
+      placed.offset == other.offset
+        and Member { ..placed.member, field: other.member.field } == other.member
     }
 }
 
