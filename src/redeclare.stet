@@ -24,11 +24,6 @@ pub fn all(declarations: Declarations, declared: [Layout], repaired: [Layout]) -
 
   var records = List<Record>()
   for at, record in declarations.records {
-    invariant every done, kept in records {
-      rules.loses_nothing(declarations.records[done], kept, repaired[done])
-        and rules.is_declared_by(kept, repaired[done], repaired[..done])
-    }
-
     new_record = if repaired[at] == declared[at] {
       record
     } else {

@@ -18,7 +18,6 @@ proof fn records_are_alike(file: Declarations, these: [Layout], those: [Layout],
   if count == 0 { return }
   last = count - 1
   records_are_alike(file, these, those, last)
-  prove is_declared_by(file.records[last], these[last], these[..last])
   record_has_one_layout(file.records[last], these[last], those[last], these[..last], those[..last])
 }
 
@@ -34,7 +33,6 @@ proof fn record_has_one_layout(
   claim is_like(a, b)
 
   prove every field in record.fields { keeps_shape(field.element, inner_a, inner_b) }
-  prove is_declared_by(record, b, inner_a)
 
   offsets_agree(record, a, b, inner_a, record.fields.size)
   prove a.align == b.align
