@@ -171,6 +171,27 @@ test "an align is written if one was declared, even where the types give as much
   )
 }
 
+test "a holder is rewritten if the record in it is only aligned further" with scenarios {
+  input = `
+    bounds mantissa 8;
+    record A { big: u8[1000] protected; }
+    record B { a: A; b: u64; }
+    record C { pad 8; b: B; }
+    `
+  expected = `
+    bounds mantissa 8;
+    record A align 4 {
+      big: u8[1000] protected;
+    }
+    record B {
+      a: A;
+      b: u64;
+    }
+    record C { pad 8; b: B; }
+    `
+  with_tool(() => expect_emitted(input, expected))
+}
+
 test "refusals and bad input get the report's messages and exit codes" with scenarios {
   frame = `record Frame { body: u8[1500] protected at 0; crc: u32; }`
   (records, exit_code, named) = each(

@@ -34,17 +34,45 @@ wide_record() {
   }'
 }
 
-wide_record 200000 0 | "$PROGRAM" > out
-audit 1 "a wide record"
+# Prints each record's final size and alignment, and each row's offset, from a report.
+shapes() {
+  awk '
+    $1 == "declared:" || ($1 == "repaired:" && $2 != "no") { shape = $2 " " $6 }
+    $1 == "offset" { print shape }
+    $1 ~ /^[0-9]+$/ { print $1 }
+  '
+}
 
-wide_record 2000 10 | "$PROGRAM" > out
-audit 1 "a wide record with pins"
+# Audits the report on the file named `in`, and checks that --emit declares what it reported.
+report_and_emit() {
+  "$PROGRAM" in > out
+  audit "$1" "$2"
+  shapes < out > reported
+  "$PROGRAM" --emit in > emitted
+  "$PROGRAM" --check emitted
+  "$PROGRAM" emitted | shapes | cmp - reported
+  "$PROGRAM" --emit emitted | cmp - emitted
+}
+
+wide_record 200000 0 > in
+report_and_emit 1 "a wide record"
+
+wide_record 2000 10 > in
+report_and_emit 1 "a wide record with pins"
+
+awk 'BEGIN {
+  print "bounds mantissa 8; record Noisy { key: u8[1001] protected;"
+  for (i = 0; i < 500000; i++) printf "pad 4; # %d\r\n", i
+  print "}"
+}' > in
+report_and_emit 1 "a record with many pads and comments"
+[ "$(grep -c '^  # [0-9]*$' emitted)" = 500000 ]
 
 awk 'BEGIN {
   print "bounds mantissa 8; record R0 { key: u8[1001] protected; }"
   for (i = 1; i < 100000; i++) printf "record R%d { tag: u8; inner: R%d; }\n", i, i - 1
-}' | "$PROGRAM" > out
-audit 100000 "deeply nested records"
+}' > in
+report_and_emit 100000 "deeply nested records"
 
 # Each of these is refused until the record inside it is aligned less.
 awk 'BEGIN {
@@ -53,8 +81,8 @@ awk 'BEGIN {
     printf "record Inner%d { key: u8[17] protected at 9; }\n", i
     printf "record Outer%d ordered { tag: u16; inner: Inner%d; end: u16 at 38; }\n", i, i
   }
-}' | "$PROGRAM" > out
-audit 100000 "many records with tight pins"
+}' > in
+report_and_emit 100000 "many records with tight pins"
 
 # Checks that the file named `in` is refused, with a message that ends as given.
 expect_refusal() {
@@ -81,5 +109,6 @@ awk 'BEGIN {
 }' > in
 expect_refusal '; Slot.wide is pinned at 1, which keeps Wide from being aligned to 4'
 
-echo 'bounds mantissa 2 step 4; record Huge { all: u8[0xffffffffffff] protected; }' | "$PROGRAM" > out
+echo 'bounds mantissa 2 step 4; record Huge { all: u8[0xffffffffffff] protected; }' > in
+report_and_emit 1 "the largest record"
 grep -q '^repaired: 281474976710656 bytes aligned to 281474976710656 (+1)$' out
