@@ -148,9 +148,9 @@ Pinning `q` at 12 gets it repaired. So if a refused record holds others, try ord
 fields by hand.
 
 ## What's proved, checked and tested
-The proofs start at the parsed declarations, and stop at the layouts, costs and pins that the output
-is printed from. They take the machine to be as src/bounds.stet describes it. src/rules.stet and
-src/outside.stet have their exact wording.
+The proofs start at the parsed declarations, and stop at the layouts, costs, pins and new
+declarations that the output is printed from. They take the machine to be as src/bounds.stet
+describes it. src/rules.stet, src/outside.stet and src/redeclare.stet have their exact wording.
 
 Proved of every repair that's returned:
 - **Nothing is exposed.** At every aligned address where a record fits, a pointer to a protected
@@ -161,8 +161,9 @@ Proved of every repair that's returned:
   layout. An `ordered` record keeps its order, and a declared `align` is kept.
 - **An exact field gets no padding on its own account.** If a protected field was exact as declared
   and is still that size, it stays exact, and asks for no padding, and no alignment that it or its
-  type didn't have. Between two fields that are each like that or unprotected, there's only the gap
-  that reaches a pin or the next aligned offset, and likewise at the record's ends.
+  type didn't have. In a record that needed repair, two fields that are each like that or
+  unprotected have only the gap between them that reaches a pin or the next aligned offset, whatever
+  pads were declared, and likewise at the record's ends.
 - **A record that exposes nothing isn't changed,** unless one inside it changed size or alignment. A
   file that exposes nothing is never refused a repair, and comes back as declared.
 - **A record's costs add up** to its growth, or to 0 if it didn't grow. A field has a `cost` only if
@@ -170,7 +171,10 @@ Proved of every repair that's returned:
   alignment.
 
 Also proved:
-- The declared layouts are those of C, with a gap before a pin.
+- The declared layouts are those of C, with the declared pads, and a gap before a pin.
+- The declarations that `--emit` works out can give no layouts but the repaired ones, in every
+  offset, size and alignment. They have each field once, with just its old type, protection and pin,
+  and keep `ordered`. Writing them out as text is only tested.
 - The reach that's worked out for a field is just the machine's worst rounding on each side, over
   the addresses that the record's alignment allows.
 - The fields that are found to be exposed are just those that are.
@@ -185,8 +189,11 @@ stop with a panic, and print no layout. It isn't proved that it never panics.
 Only tested, mostly on drawn files against a model machine that tries every element at every
 address:
 - Parsing, printing and exit codes. The tests read the printed report back, and judge each row.
+- The text that `--emit` prints, with its comments and line endings, which is compared with a model
+  on untidy files. The tests also read it back, and find that it's accepted, declares the reported
+  layouts, passes `--check` and is emitted again unchanged.
 - Which bytes of which neighbors an exposed field is said to reach.
-- That the padding next to an inexact field is no more than it needs.
+- That the padding next to an inexact field is no more than it needs, so no old pad is left there.
 - How a record's growth is divided among the fields that may be charged for it. Each `cost` and
   `inner` in a small record that no other holds is compared with a search, also where the record
   has no layout while it's half repaired.
@@ -202,7 +209,8 @@ address:
 A million fields in 100,000 records take about two seconds, or three with pins. Within one record
 that has pins, is `ordered` or is pinned off its granule, the record is laid out again for each
 field that may have a cost, so the time grows with the square of their number: about six seconds for
-5,000 among 500 pins, or for 20,000 that are `ordered`.
+5,000 among 500 pins, or for 20,000 that are `ordered`. `--emit` does the same repair,
+and takes no longer than the report.
 
 If a pin is in the way of an inner record's repair, the file is laid out again, up to about 50
 times. Files of a million fields that were refused after some 40 of those tries took 12 to 23
