@@ -210,7 +210,7 @@ A million fields in 100,000 records take about two seconds, or three with pins. 
 that has pins, is `ordered` or is pinned off its granule, the record is laid out again for each
 field that may have a cost, so the time grows with the square of their number: about six seconds for
 5,000 among 500 pins, or for 20,000 that are `ordered`. `--emit` does the same repair,
-and takes no longer than the report.
+and takes about as long as the report.
 
 If a pin is in the way of an inner record's repair, the file is laid out again, up to about 50
 times. Files of a million fields that were refused after some 40 of those tries took 12 to 23
