@@ -1,7 +1,16 @@
 # Notes
 
 ## Open questions
-None.
+- Two rules of `--max-align` can clash. Without the cap, Key below gives way to `end`, and is
+  aligned to 1. When Tight is pinned at 4, Key fits as it is, aligned to 4. So under a cap of 4,
+  either Tight doesn't get its pinned layout, or Key is aligned further than without the cap. For
+  now Tight gets its pinned layout. Both are safe and within the cap. Is that the one you want?
+
+      bounds mantissa 8;
+      record Key ordered { a: u8; big: u8[2001] protected; b: u8; pad 21; }
+      record Tight ordered {
+        tag: u8; key: Key; end: u8 at 2025; log: u8[4000] protected; rest: u8[16];
+      }
 
 ## Rules that always hold
 1. A pointer to a protected field reaches all of that field.
@@ -18,6 +27,8 @@ None.
    it passes `--check`, and emitting it again changes no byte.
 9. Emitting loses no field, protection, pin, `ordered` or comment, and adds no pin.
 10. A file without pads gets the same report as it did before there were pads, as fast.
+11. No layout that I'm given under `--max-align N` is aligned to more than N.
+12. Without `--max-align`, every answer is as it was before there was that option, and as fast.
 
 ## Other rules
 - Addresses have 48 bits, and README.md gives the bounds encoding.
@@ -52,8 +63,16 @@ None.
 - At that alignment the declared order is kept, unless it no longer fits the pins, or it makes the
   record grow and another order is smaller. Reordering can leave a record smaller than it was
   declared, and then its costs are all 0.
-- A record "on its own" is a file with the same encoding, and only that record and those inside it
-  at any depth, in their order. All other records are outside.
+- Under `--max-align N`, the file is repaired as if another record pinned at N each record whose
+  repair without the cap is aligned to more. So a cap that the repair already meets changes nothing,
+  not even a cost. If that gives no repair within the cap, it's as if every record were pinned at N.
+- The cap takes away no alignment that a record has as declared, by its `align` or a field's type.
+  If that's more than N, the file is refused with exit code 1, even if it exposes nothing. The
+  message names the first such record, ahead of any other that has no repair.
+- Any other refusal under the cap is worded as usual, and doesn't mention the cap.
+- N is written in decimal.
+- A record "on its own" is a file with the same encoding and any cap, and only that record and those
+  inside it at any depth, in their order. All other records are outside.
 - If a refused record is repaired on its own, the refusal goes on to name an outside pin, going by
   the alignments of that one repair. An outside record's pinned field holds down one of those
   records if its type is that record or contains it at any depth, in arrays too, and the pin isn't a
