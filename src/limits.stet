@@ -1,15 +1,35 @@
-// Proposes how far each record has to give way to the pins of those that hold it. A record that's
-// aligned less is still safe, since its protected fields are padded to make up for it.
-import ./bounds { address_bits }
+// Proposes how far each record has to give way to the pins of those that hold it, and to a cap on
+// alignment. A record that's aligned less is still safe, since its protected fields are padded to
+// make up for it.
+import ./bounds { Alignment, address_bits, address_space }
 import ./layout { Layout }
 import ./plan
 import ./records { Declarations, Record }
 import ./repair { Limit }
 
-// Returns the most that each record can be aligned to. A record that's pinned at 12 in another can
-// only be aligned to 4, and so can any record inside it.
-pub fn for_pins(records: [Record]) -> List<Limit> {
-  var limits = List.filled(records.size, Limit {})
+// Returns the limits that a repair starts from. Where it can, it applies the cap only to the
+// records that come out above it, since a limit can change the layout or the costs of one that's
+// below it.
+pub fn for_cap(declarations: Declarations, declared: [Layout], cap: Alignment) -> List<Limit> {
+  records = declarations.records[..]
+  uncapped = for_pins(records, List.filled(records.size, Limit {}))
+  if cap == address_space { return uncapped }
+
+  capped = Limit { most_align: cap }
+  if layouts_from(declarations, declared, uncapped) is some(free) {
+    limits = for_pins(records, free.map(one => if one.align > cap { capped } else { Limit {} }))
+    if layouts_from(declarations, declared, limits) is some(layouts)
+        and layouts.all(laid_out => laid_out.align <= cap) {
+      return limits
+    }
+  }
+
+  for_pins(records, List.filled(records.size, capped))
+}
+
+// Lowers each record's limit to the most that it can be aligned to. A record that's pinned at 12 in
+// another can only be aligned to 4, and so can any record inside it.
+fn for_pins(records: [Record], take limits: List<Limit>) -> List<Limit> {
   for at, record in reverse records {
     for field in record.fields {
       :record(inner) = field.element else continue
@@ -29,8 +49,8 @@ pub fn for_pins(records: [Record]) -> List<Limit> {
 //
 // If some record is always refused, it returns the limits that got furthest through the file, so
 // that the refusal doesn't name a record that could have been repaired.
-pub fn tightened(declarations: Declarations, declared: [Layout]) -> List<Limit> {
-  var limits = for_pins(declarations.records)
+pub fn tightened(declarations: Declarations, declared: [Layout], start: [Limit]) -> List<Limit> {
+  var limits = copy start
   var trial = try_limits(declarations, declared, limits)
   var best = limits, furthest = trial.first_refused()
   for power in reverse 0..=address_bits {
@@ -59,8 +79,17 @@ pub fn tightened(declarations: Declarations, declared: [Layout]) -> List<Limit> 
 
 // Returns the layouts that `plan.repaired` would, or none if it would refuse the file. This leaves
 // out the costs, which can take far longer.
-pub fn repaired_layouts(declarations: Declarations, declared: [Layout]) -> List<Layout>? {
-  trial = try_limits(declarations, declared, tightened(declarations, declared))
+pub fn repaired_layouts(
+  declarations: Declarations,
+  declared: [Layout],
+  cap: Alignment = address_space,
+) -> List<Layout>? {
+  if declared.any(laid_out => laid_out.align > cap) { return none }
+  layouts_from(declarations, declared, for_cap(declarations, declared, cap))
+}
+
+fn layouts_from(declarations: Declarations, declared: [Layout], start: [Limit]) -> List<Layout>? {
+  trial = try_limits(declarations, declared, tightened(declarations, declared, start))
   if trial.is_refused.has(true) { none } else { trial.layouts }
 }
 

@@ -96,11 +96,12 @@ test "a refusal names the record that has no repair, and not an earlier one that
 }
 
 test "the layouts that are found without costs are the plan's, and so are the refusals" {
+  cap = each(1, 2, 4, address_space)
   for seed in 0..3000 {
     file = samples.nested(u64(seed))
     declared = plan.as_declared(file)
-    planned = some(plan.repaired(file, declared).layouts) catch _ { none }
-    expect repaired_layouts(file, declared) == planned
+    planned = some(plan.repaired(file, declared, cap).layouts) catch _ { none }
+    expect repaired_layouts(file, declared, cap) == planned
   }
 }
 
@@ -146,5 +147,7 @@ fn held(file: Declarations, inner: Sketch, seed: Int, slack: Int) -> Declaration
 }
 
 fn is_tightened(file: Declarations) -> Bool {
-  tightened(file, plan.as_declared(file)) != for_pins(file.records)
+  declared = plan.as_declared(file)
+  start = for_cap(file, declared, address_space)
+  tightened(file, declared, start) != start
 }

@@ -1,5 +1,5 @@
 // Lays out all of a file's records, each after the ones that it holds.
-import ./bounds { Length }
+import ./bounds { Alignment, Length, address_space }
 import ./cost { Cost }
 import ./exposure
 import ./layout { Layout, Member, Misfit, Slot }
@@ -41,8 +41,12 @@ fn declared_slots(record: Record, layouts: [Layout]) -> List<Slot> fails Misfit 
   })
 }
 
-// Lays the records out so that none exposes anything.
-pub fn repaired(declarations: Declarations, declared: [Layout]) -> Repairs fails Refusal {
+// Lays the records out so that none exposes anything, or is aligned to more than `cap`.
+pub fn repaired(
+  declarations: Declarations,
+  declared: [Layout],
+  cap: Alignment = address_space,
+) -> Repairs fails Refusal {
   proved require rules.are_declared(declarations, declared)
   claim if succeeds { result.layouts.size == result.costs.size == declared.size }
   claim if succeeds {
@@ -52,11 +56,22 @@ pub fn repaired(declarations: Declarations, declared: [Layout]) -> Repairs fails
     }
   }
 
-  claim if rules.expose_nothing(declarations, declared) { succeeds and result.layouts == declared }
-
-  repairs = repaired_within(declarations, declared, limits.for_pins(declarations.records)) catch _ {
-    repaired_within(declarations, declared, limits.tightened(declarations, declared))
+  claim if succeeds { rules.are_within(result.layouts, cap) }
+  claim if rules.expose_nothing(declarations, declared) and rules.are_within(declared, cap) {
+    succeeds and result.layouts == declared
   }
+
+  // No repair takes away what a record's `align` or its fields' types ask for.
+  if declared.find_where(laid_out => laid_out.align > cap) is some(record) {
+    fail Refusal { record, misfit: :above_cap(declared[record].align, cap) }
+  }
+
+  start = limits.for_cap(declarations, declared, cap)
+  repairs = repaired_within(declarations, declared, start) catch _ {
+    repaired_within(declarations, declared, limits.tightened(declarations, declared, start))
+  }
+
+  if repairs.layouts.any(laid_out => laid_out.align > cap) { panic("a repair is above the cap") }
 
   proof rules.every_element_is_safe(declarations, repairs.layouts)
   repairs

@@ -7,7 +7,7 @@ import ./packing
 import ./records { Record }
 import ./rules
 
-// What the pins of the records that hold a record ask of it.
+// What the cap, and the pins of the records that hold a record, ask of it.
 pub data Limit {
   most_align: Alignment = address_space,
   is_cramped: Bool = false,  // Every byte counts, so it's reordered even if it hasn't grown.

@@ -119,6 +119,8 @@ pub fn refusal(declarations: Declarations, refused: Refusal) -> Text {
     :pin_too_early(member, pin, earliest) =>
       "{record.name}.{record.fields[member.field].name} is pinned at {pin}, "
         + "but there's no room for it before {earliest}"
+    :above_cap(declared, cap) =>
+      "{record.name} is aligned to {declared} as it's declared, but --max-align is {cap}"
   }
 }
 

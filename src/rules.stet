@@ -232,6 +232,10 @@ pub spec fn expose_nothing(file: Declarations, layouts: [Layout]) -> Bool {
   every laid_out in layouts { exposure.is_safe(file.encoding, laid_out) }
 }
 
+pub spec fn are_within(layouts: [Layout], cap: Int) -> Bool {
+  every laid_out in layouts { laid_out.align <= cap }
+}
+
 // Whether each record that this one holds has the size and alignment that it was declared with.
 pub spec fn keeps_shapes(record: Record, declared: [Layout], repaired: [Layout]) -> Bool {
   every field in record.fields { keeps_shape(field.element, declared, repaired) }
