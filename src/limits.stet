@@ -82,7 +82,7 @@ pub fn tightened(declarations: Declarations, declared: [Layout], start: [Limit])
 pub fn repaired_layouts(
   declarations: Declarations,
   declared: [Layout],
-  cap: Alignment = address_space,
+  cap: Alignment,
 ) -> List<Layout>? {
   if declared.any(laid_out => laid_out.align > cap) { return none }
   layouts_from(declarations, declared, for_cap(declarations, declared, cap))

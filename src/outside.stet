@@ -1,5 +1,5 @@
 // Finds the pin in another record that's in the way of a refused record's repair.
-import ./bounds { Alignment, Offset }
+import ./bounds { Alignment, Offset, address_space }
 import ./layout { Layout }
 import ./limits
 import ./plan
@@ -20,7 +20,8 @@ pub data Hold { pin: Pin, held: Size, align: Alignment }
 
 // Repairs the refused record on its own, and returns an outside pin that rules that repair out.
 // It's the first of those that allow the least alignment, with the last record that it holds down.
-pub fn hold_on(declarations: Declarations, refused: Size) -> Hold? {
+// The cap still applies on its own, so that no pin is blamed for what the cap rules out.
+pub fn hold_on(declarations: Declarations, refused: Size, cap: Alignment = address_space) -> Hold? {
   claim if result is some(hold) {
     hold.pin.is_in(declarations.records) and hold.pin.offset % hold.align != 0
   }
@@ -37,7 +38,7 @@ pub fn hold_on(declarations: Declarations, refused: Size) -> Hold? {
   pins = pins_outside(records, is_inside)
   if pins.is_empty() { return none }  // This only saves laying the record out again.
 
-  aligns = try aligns_alone(declarations, is_inside)
+  aligns = try aligns_alone(declarations, is_inside, cap)
   needed = most_inside(records, aligns)
   pin = try pins
     .filter(pin => pin.offset % needed[pin.inner] != 0)
@@ -106,7 +107,7 @@ fn pins_outside(records: [Record], is_inside: [Bool]) -> List<Pin> {
 
 // Repairs a file of just the records inside, and returns their alignments, or none if it's refused.
 // Each record outside is given 1, which no pin rules out.
-fn aligns_alone(declarations: Declarations, is_inside: [Bool]) -> List<Alignment>? {
+fn aligns_alone(declarations: Declarations, is_inside: [Bool], cap: Alignment) -> List<Alignment>? {
   var alone = Declarations { encoding: declarations.encoding, records: [] }
   var positions = List<Size>()  // Where each record is in `alone`, if it's there.
   for at, record in declarations.records {
@@ -121,7 +122,7 @@ fn aligns_alone(declarations: Declarations, is_inside: [Bool]) -> List<Alignment
   }
 
   declared = plan.as_declared(alone) catch _ { panic("these records were valid in the whole file") }
-  layouts = try limits.repaired_layouts(alone, declared)
+  layouts = try limits.repaired_layouts(alone, declared, cap)
   List.filled_by(positions.size, at => if is_inside[at] { layouts[positions[at]].align } else { 1 })
 }
 

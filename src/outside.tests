@@ -1,11 +1,11 @@
 import ./parser
 
 // Describes the hold on the record that's refused, if there's one.
-fn hold_in(text: Str) -> Text? {
+fn hold_in(text: Str, cap: Alignment = address_space) -> Text? {
   file = parser.parse(text)
   declared = plan.as_declared(file)
-  _ = plan.repaired(file, declared) catch refused {
-    hold = try hold_on(file, refused.record)
+  _ = plan.repaired(file, declared, cap) catch refused {
+    hold = try hold_on(file, refused.record, cap)
     holder = file.records[hold.pin.record]
     name = "{holder.name}.{holder.fields[hold.pin.field].name}"
     return "{name} keeps {file.records[hold.held].name} from {hold.align}"
@@ -72,4 +72,25 @@ test "no pin is named if none holds the record down, though it's repaired on its
   expect hold_in(key + others + keys) == none
   alone = parser.parse(key + keys)
   expect plan.repaired(alone, plan.as_declared(alone)).layouts[0].align == 2
+}
+
+test "no pin is named if the cap would refuse the record on its own too" {
+  records = `
+    bounds mantissa 8;
+    record Frame { body: u8[1500] protected at 0; crc: u16; }
+    record Slot { f: Frame at 2; }
+    `
+  expect hold_in(records, 8) == "Slot.f keeps Frame from 8"
+  expect hold_in(records, 4) == none
+  expect hold_in(records, 1) == none  // Frame is above this as it's declared.
+}
+
+test "the alignment that a pin is said to rule out is within the cap" {
+  records = `
+    bounds mantissa 8;
+    record Page { data: u8[4000] protected at 8; }
+    record Slot { page: Page at 2; }
+    `
+  expect hold_in(records) == "Slot.page keeps Page from 16"
+  expect hold_in(records, 8) == "Slot.page keeps Page from 8"
 }
