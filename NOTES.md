@@ -70,7 +70,7 @@
   If that's more than N, the file is refused with exit code 1, even if it exposes nothing. The
   message names the first such record, ahead of any other that has no repair.
 - Any other refusal under the cap is worded as usual, and doesn't mention the cap.
-- N is written in decimal.
+- N is written in decimal. If `--max-align` is given twice, the last counts.
 - A record "on its own" is a file with the same encoding and any cap, and only that record and those
   inside it at any depth, in their order. All other records are outside.
 - If a refused record is repaired on its own, the refusal goes on to name an outside pin, going by

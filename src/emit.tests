@@ -9,10 +9,10 @@ import ./untidy { WrittenRecord }
 fn with_tool(scene: fn()) { scenarios.run(main.main, autostart: false, scene) }
 
 // What's emitted also has to pass --check, and to come back unchanged if it's emitted again.
-fn expect_emitted(input: Str, output: Str) {
-  expect run_command("--emit", input) == CommandResult { stdout: output }
+fn expect_emitted(input: Str, output: Str, arguments: Str = "--emit") {
+  expect run_command(arguments, input) == CommandResult { stdout: output }
   expect run_command("--check", input: output) == CommandResult {}
-  expect run_command("--emit", input: output) == CommandResult { stdout: output }
+  expect run_command(arguments, input: output) == CommandResult { stdout: output }
 }
 
 test "a file is printed with its repairs and its comments, and isn't written" with scenarios {
@@ -215,6 +215,30 @@ test "--emit can't be used with --check" with scenarios {
     expect outcome.exit_code == 2 and outcome.stdout == ""
     expect outcome.stderr.contains("--check and --emit can't be used together")
   })
+}
+
+test "the capped layouts are emitted, and the cap isn't" with scenarios {
+  log = `
+    bounds mantissa 8;
+    # from the heap
+    record Log ordered {
+      count: u32;
+      text: u8[16000] protected; # one line each
+      seal: u32;
+    }
+    `
+  expected = `
+    bounds mantissa 8;
+    # from the heap
+    record Log align 16 ordered {
+      count: u32;
+      pad 60;
+      text: u8[16000] protected; # one line each
+      pad 48;
+      seal: u32;
+    }
+    `
+  with_tool(() => expect_emitted("{log}\n", "{expected}\n", "--emit --max-align 16"))
 }
 
 test "an untidy file is emitted as the model says, and declares what was reported" with scenarios {

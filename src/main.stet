@@ -1,7 +1,8 @@
-// padbounds [--check | --emit] [FILE]
+// padbounds [--check | [--emit] [--max-align N]] [FILE]
 import cli
 import io
 import system
+import ./bounds { Alignment, address_space }
 import ./emit
 import ./outside
 import ./parser
@@ -11,12 +12,15 @@ import ./report
 
 // Lays out records so that a pointer to a protected field can't reach its neighbors.
 data Options {
-  file: cli.File?,  // the declarations, or standard input if it's left out
-  check: Bool,      // only list the exposures, and exit with 1 if there are any
-  emit: Bool,       // print the file, rewritten to declare the repaired layouts
-} where not (check and emit), "--check and --emit can't be used together"
+  file: cli.File?,        // the declarations, or standard input if it's left out
+  check: Bool,            // only list the exposures, and exit with 1 if there are any
+  emit: Bool,             // print the file, rewritten to declare the repaired layouts
+  max_align: Alignment?,  // align no record to more than N, a power of two from 1 to 2^48
+}
+  where not (check and emit), "--check and --emit can't be used together",
+    not check or max_align is none, "--check and --max-align can't be used together"
 
-Options is cli.Cli { file as "FILE" }
+Options is cli.Cli { file as "FILE", max_align as "--max-align N" }
 
 table Trouble | exit_code: u8 {
   no_repair   | 1
@@ -58,8 +62,9 @@ fn run(options: Options) -> u8 {
     return if exposures.is_empty() { 0 } else { 1 }
   }
 
-  repairs = plan.repaired(declarations, declared) catch e {
-    message = report.no_repair(declarations, e, outside.hold_on(declarations, e.record))
+  cap = options.max_align else address_space
+  repairs = plan.repaired(declarations, declared, cap) catch e {
+    message = report.no_repair(declarations, e, outside.hold_on(declarations, e.record, cap))
     fail Failure { trouble: :no_repair, message }
   }
 

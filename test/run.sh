@@ -27,6 +27,7 @@ expect_text err 'no such file or folder'
 
 expect_exit 0 "$PROGRAM" --help
 expect_text out usage
+expect_text out '--max-align N'
 
 expect_exit 2 "$PROGRAM" --chek in
 expect_text err chek
