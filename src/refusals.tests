@@ -1,6 +1,8 @@
 // Works out the slow way what a refusal should say, from the words of NOTES.md. It asks the program
 // only whether a file is repaired, and with what alignments.
 import server/scenarios { CommandResult, run_command }
+import ./audit
+import ./bounds { Alignment, address_space }
 import ./main
 import ./plan { Refusal }
 import ./records { Declarations, Field }
@@ -11,13 +13,24 @@ data Hold { holder: Size, field: Field, pin: Int, held: Size, align: Int }
 
 fn Hold.shares_pin(self, other: Hold) -> Bool { @holder == other.holder and @field == other.field }
 
-pub fn expected(file: Declarations, refused: Refusal) -> CommandResult {
+pub fn expected(
+  file: Declarations,
+  refused: Refusal,
+  cap: Alignment = address_space,
+) -> CommandResult {
+  for at, declared in audit.as_in_c(file) {
+    if declared.align <= cap { continue }
+    stderr = "padbounds: found no repair: {file.records[at].name} is aligned to {declared.align} "
+      + "as it's declared, but --max-align is {cap}\n"
+    return CommandResult { exit_code: 1, stderr }
+  }
+
   :pin_too_early(member, pin, earliest) = refused.misfit else panic("only a pin is in the way")
   record = file.records[refused.record]
   expect record.fields[member.field].pin == pin and pin < earliest
   var line = "padbounds: found no repair: {record.name}.{record.fields[member.field].name} "
     + "is pinned at {pin}, but there's no room for it before {earliest}"
-  if holds_on(file, refused.record) is some(holds) and named(holds) is some(hold) {
+  if holds_on(file, refused.record, cap) is some(holds) and named(holds) is some(hold) {
     line.add("; {file.records[hold.holder].name}.{hold.field.name} is pinned at {hold.pin}, ")
     line.add("which keeps {file.records[hold.held].name} from being aligned to {hold.align}")
   }
@@ -27,7 +40,7 @@ pub fn expected(file: Declarations, refused: Refusal) -> CommandResult {
 
 // Returns each outside pin with each record that it holds down, in the order of the file, or none
 // if the record is refused on its own too.
-fn holds_on(file: Declarations, refused: Size) -> List<Hold>? {
+fn holds_on(file: Declarations, refused: Size, cap: Alignment = address_space) -> List<Hold>? {
   kept = inside(file, refused)
   var alone = Declarations { ..file, records: kept.map(at => copy file.records[at]) }
   for edit record in alone.records {
@@ -36,7 +49,7 @@ fn holds_on(file: Declarations, refused: Size) -> List<Hold>? {
     }
   }
 
-  repairs = plan.repaired(alone, plan.as_declared(alone)) catch _ { return none }
+  repairs = plan.repaired(alone, plan.as_declared(alone), cap) catch _ { return none }
   var holds = List<Hold>()
   for holder, record in file.records {
     if kept.has(holder) { continue }
@@ -109,4 +122,21 @@ test "a refusal names just the outside pin and the record that the model does" w
   })
 
   expect seen.size == 9
+}
+
+test "a refusal under a cap names just the outside pin that the model does" with scenarios {
+  var other_words = 0, pins_named = 0
+  scenarios.run(main.main, autostart: false, () => {
+    for seed in 0..6000 {
+      (file, cap) = (samples.nested(u64(seed)), 1 << (seed % 3))
+      _ = plan.repaired(file, plan.as_declared(file), cap) catch refused {
+        outcome = run_command("--max-align {cap}", input: samples.source(file))
+        expect outcome == expected(file, refused, cap)
+        if outcome != expected(file, refused) { other_words += 1 }
+        if outcome.stderr.contains("which keeps") { pins_named += 1 }
+      }
+    }
+  })
+
+  expect other_words > 50 and pins_named > 50
 }

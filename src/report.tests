@@ -51,6 +51,39 @@ test "the printed layouts break no rule, and all that's said of them is true" wi
   expect reports > 700
 }
 
+test "a capped report is as true, and has no layout above the cap, nor does --emit" with scenarios {
+  var changed = 0
+  scenarios.run(main.main, autostart: false, () => {
+    for seed in 0..1500 {
+      file = samples.declarations(u64(seed), has_pins: seed % 2 == 0, scale: samples.padded)
+      (input, cap) = (samples.source(file), 1 << (seed % 5))
+      outcome = run_command("--max-align {cap}", input)
+      emitted = run_command("--emit --max-align {cap}", input)
+      planned = plan.repaired(file, plan.as_declared(file), cap) catch refused {
+        expect outcome == refusals.expected(file, refused, cap) and emitted == outcome
+        continue
+      }
+
+      expect outcome.exit_code == 0 and outcome.stderr == ""
+      sections = printout.sections(outcome.stdout)
+      expect_true_report(file, sections, planned)
+      expect sections.all(section => section.align <= cap)
+      if outcome != run_command("", input) { changed += 1 }
+
+      // With no cap, what's emitted is left alone, and has the capped layouts.
+      expect run_command("--emit", input: emitted.stdout) == emitted
+      expect printout.sections(run_command("", input: emitted.stdout).stdout).map(shape_of)
+        == sections.map(shape_of)
+    }
+  })
+
+  expect changed > 100
+}
+
+fn shape_of(section: Section) -> (Int, Int, List<(Text, Int, Int)>) {
+  (section.size, section.align, section.rows.map(row => (copy row.field, row.offset, row.size)))
+}
+
 // The offsets are taken from the printed rows. The model doesn't say which field pays for what, so
 // each cost is compared with the plan's, and only their total with the printed growth.
 fn expect_true_report(file: Declarations, sections: [Section], planned: Repairs) {
