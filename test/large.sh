@@ -44,11 +44,15 @@ shapes() {
 }
 
 # Audits the report on the file named `in`, and checks that --emit declares what it reported.
+# A third argument is a cap on alignment.
 report_and_emit() {
-  "$PROGRAM" in > out
+  "$PROGRAM" ${3:+--max-align "$3"} in > out
   audit "$1" "$2"
   shapes < out > reported
-  "$PROGRAM" --emit in > emitted
+  if [ $# = 3 ]; then
+    awk -v cap="$3" 'NF == 2 && $2 > cap { exit 1 }' reported || { echo "$2 is above $3"; exit 1; }
+  fi
+  "$PROGRAM" --emit ${3:+--max-align "$3"} in > emitted
   "$PROGRAM" --check emitted
   "$PROGRAM" emitted | shapes | cmp - reported
   "$PROGRAM" --emit emitted | cmp - emitted
@@ -59,6 +63,9 @@ report_and_emit 1 "a wide record"
 
 wide_record 2000 10 > in
 report_and_emit 1 "a wide record with pins"
+
+wide_record 2000 0 > in
+report_and_emit 1 "a capped wide record" 16
 
 awk 'BEGIN {
   print "bounds mantissa 8; record Noisy { key: u8[1001] protected;"
@@ -73,6 +80,7 @@ awk 'BEGIN {
   for (i = 1; i < 100000; i++) printf "record R%d { tag: u8; inner: R%d; }\n", i, i - 1
 }' > in
 report_and_emit 100000 "deeply nested records"
+report_and_emit 100000 "a capped nest of records" 2
 
 # Each of these is refused until the record inside it is aligned less.
 awk 'BEGIN {
@@ -83,6 +91,7 @@ awk 'BEGIN {
   }
 }' > in
 report_and_emit 100000 "many records with tight pins"
+report_and_emit 100000 "a capped file with tight pins" 2
 
 # Checks that the file named `in` is refused, with a message that ends as given.
 expect_refusal() {
@@ -112,3 +121,6 @@ expect_refusal '; Slot.wide is pinned at 1, which keeps Wide from being aligned 
 echo 'bounds mantissa 2 step 4; record Huge { all: u8[0xffffffffffff] protected; }' > in
 report_and_emit 1 "the largest record"
 grep -q '^repaired: 281474976710656 bytes aligned to 281474976710656 (+1)$' out
+
+echo 'bounds mantissa 8; record Huge { half: u8[0x800000000001] protected; }' > in
+report_and_emit 1 "a huge record at any address" 1
