@@ -5,9 +5,10 @@ field may reach the field beside it. `padbounds` finds those exposures, repairs 
 padding and reordering, and prints what protecting each field costs.
 
     stet build -o tmp/padbounds
-    tmp/padbounds examples/router.txt            # prints the repaired layouts
-    tmp/padbounds --check examples/router.txt    # only lists the exposures
-    tmp/padbounds --emit examples/router.txt     # prints the file with its repairs written in
+    tmp/padbounds examples/router.txt                 # prints the repaired layouts
+    tmp/padbounds --check examples/router.txt         # only lists the exposures
+    tmp/padbounds --emit examples/router.txt          # prints the file with its repairs written in
+    tmp/padbounds --max-align 16 examples/router.txt  # aligns no record to more than 16
 
 With no file, it reads standard input. It exits with 1 if it finds no repair or `--check` finds an
 exposure, with 2 for bad input, and with 3 if output was lost. A closed pipe ends it with 141.
@@ -109,9 +110,28 @@ that the repair needs.
 if the field that needed it is gone, and pinning the record off that alignment is bad input. Delete
 the `align` to have it worked out again.
 
+## Staying within your allocator's alignment
+A layout is only safe at a multiple of its alignment, and a repair can ask for a lot: Queue, above,
+needs 256. If your records come from an allocator that gives less, pass what it does give as
+`--max-align N`, a power of two from 1 to 2^48. No layout is then aligned to more than N.
+
+**You pay in padding.** A record that would be aligned to more than N is laid out as if another
+pinned it at N. Each protected field whose granule is larger than N is padded on both sides, for
+wherever the record may fall. That's up to about a granule on each side, in every array element, and
+it shows under `cost`. With `--max-align 16`, Queue takes 61,008 bytes in place of 60,928, and
+`packets` costs 480 in place of 400. The cap is only a ceiling, so Packet stays aligned to 4.
+
+A file that's repaired without the cap may be refused with it, with exit code 1:
+- A pin may leave no room for the padding, as when a large protected field is pinned at 0.
+- A record may need more than N as it's declared, by its `align` or by a field's type, as `u64` does
+  under a cap of 4. That goes for an `align` from an earlier `--emit` too, so delete those first.
+
+`--emit` writes the capped layouts but not the cap, so give the option again after you edit the
+file. `--check` repairs nothing, and can't be used with it.
+
 ## When it finds no repair
-A record that's alone in its file is refused only if no safe layout keeps its pins and any
-`ordered`, unless it's near 2^48 bytes. One that another record pins can only be aligned as far as
+A record that's alone in its file is refused only if no safe layout keeps its pins, any `ordered`
+and any cap, unless it's near 2^48 bytes. One that another record pins can only be aligned as far as
 that pin is, so it may be refused though it's repaired on its own. The message then names that pin
 too. This file:
 
@@ -165,7 +185,8 @@ Proved of every repair that's returned:
   unprotected have only the gap between them that reaches a pin or the next aligned offset, whatever
   pads were declared, and likewise at the record's ends.
 - **A record that exposes nothing isn't changed,** unless one inside it changed size or alignment. A
-  file that exposes nothing is never refused a repair, and comes back as declared.
+  file that exposes nothing, and is within any cap as declared, is never refused a repair, and comes
+  back as declared.
 - **A record's costs add up** to its growth, or to 0 if it didn't grow. A field has a `cost` only if
   it was exposed, so never if it was exact, and an `inner` only if the record in it changed size or
   alignment.
@@ -183,8 +204,9 @@ Also proved:
   aligns that record less.
 
 Checked on every run: that rearranging a record lost or repeated no field, which the proofs above
-rely on, and that a record which grew has a field to charge. If either failed, the command would
-stop with a panic, and print no layout. It isn't proved that it never panics.
+rely on, that a record which grew has a field to charge, and that no layout is aligned to more than
+`--max-align`. If one of those failed, the command would stop with a panic, and print no layout. It
+isn't proved that it never panics.
 
 Only tested, mostly on drawn files against a model machine that tries every element at every
 address:
@@ -199,6 +221,9 @@ address:
   has no layout while it's half repaired.
 - That valid declarations are accepted, and that a repair is found. Refusals are compared with a
   search of small files. With nested records a repair can be missed, as above.
+- That a record above the cap gets the layout and costs that it would if it were pinned there, and
+  that a cap which is already met changes nothing. Also that the cap aligns no record further, apart
+  from the rare case that's an open question in NOTES.md.
 - That a refusal names an outside pin whenever it should, which pin and record it picks, and that
   the refused record is then repaired on its own.
 - That a record of up to six fields grows no more than it has to, given the layouts of the records
@@ -216,3 +241,8 @@ If a pin is in the way of an inner record's repair, the file is laid out again, 
 times. Files of a million fields that were refused after some 40 of those tries took 12 to 23
 seconds. If a record outside the refused one pins a record, the refused one is also laid out on its
 own, which can take as long again.
+
+With `--max-align`, the file is laid out without the cap first, to find the records above it. A
+million fields then take up to about twice as long, and a refusal can take a few times as long. A
+capped record is like one that's pinned off its granule, so its time grows with the square of its
+exposed fields: about seven seconds for 10,000 in one record.
