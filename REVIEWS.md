@@ -1,0 +1,70 @@
+# Reviews
+
+## 2027-01-09, after `--max-align`
+Two small bugs. No unsafe layout, moved pin, lost text or panic turned up.
+
+### 1. The cap aligns records further that have nothing to do with any capped record
+    bounds mantissa 8;
+    record Key ordered { a: u8; big: u8[2001] protected; b: u8; pad 21; }
+    record Tight ordered {
+      tag: u8; key: Key; end: u8 at 2025; log: u8[4000] protected; rest: u8[16];
+    }
+    record Ring ordered { a: u8; key: Key protected; b: u8[5]; }
+    record Seal ordered { a: u8; big: u8[2001] protected; b: u8; pad 21; }
+    record Box ordered { tag: u8; seal: Seal; end: u8 at 2025; }
+
+**Right answer:** with `--max-align 4`, Seal is 2017 bytes and Box is 2026, both aligned to 1, as
+they are without the option. The ticket says "The cap is only a ceiling. No record is aligned
+further because of it." Neither is above the cap, and neither holds or is held by the first three.
+The program gives those layouts itself if Ring is deleted, or if there's no cap and holders pin
+Tight and Ring at 4.
+
+**What it did:** Seal is 2020 bytes and Box is 2028, both aligned to 4. So Box grows too.
+
+It's rare: I built it by hand, and the layouts are safe and within the cap. NOTES.md allows for it
+("it's as if every record were pinned at N"), but the ticket doesn't. It isn't the open question
+there, since no two rules clash over Seal or Box.
+
+### 2. A capped run takes seven times as long, where README.md says "up to about twice"
+    awk 'BEGIN {
+      print "bounds mantissa 8;"
+      for (i = 0; i < 166667; i++) {
+        printf "record R%d {", i
+        for (j = 0; j < 6; j++) printf " f%d: u8[%d] protected;", j, 5000 + (i * 6 + j) * 7919 % 85000
+        print " }"
+      }
+    }' > six.txt
+
+**Right answer:** this has a million fields, six to a record and no pins, and takes 2.2 s without
+the cap. So by README.md it takes 4 or 5 s with `--max-align 16`.
+
+**What it did:** it took 16.4 s. That's still seconds, so it may be the sentence that should change.
+
+### Known gaps that could hurt, for the owner to decide
+I tried each of these, and it behaves as README.md or NOTES.md says.
+- **Reserved bytes are reused without a warning.** In `record Regs { ctl: u32 at 0; pad 8; irq: u32
+  at 12; n: u32; buf: u8[1001] protected; k: u8; }`, `n` and `k` move into the pad between the pins.
+- **Forgetting the cap once undoes it.** Emit `record Log { text: u8[16000] protected; seal: u32; }`
+  with `--max-align 16`, change 16000 to 16100, and emit it without the option. It's now `align 64`,
+  which isn't safe from a 16-byte allocator, and `--check` has no way to say so.
+- **A file that was emitted without the cap can be refused with it,** until its `align`s are deleted
+  by hand. examples/router.txt is, under 16.
+- **A protected field can still be reached from an unprotected one.** In `record A { big: u8[1001];
+  key: u8[32] protected; }`, a pointer to `big` covers the start of `key`, and the report says
+  `no change`. That follows SPEC.md, but the word may suggest otherwise.
+- **A record inside a capped one can be aligned further,** as in NOTES.md's open question. So can
+  another that holds it: Ring, above, goes from 1 to 4.
+- **A nested file with a safe layout can be refused,** as both of README.md's examples are.
+- **A wide record is slow under a cap.** 10,000 exposed fields took 8 to 17 s, and 0.04 s without.
+
+### What I tried
+- About 170,000 drawn files, each with no cap and with three caps, against a separate model of the
+  machine. They had nesting, pads, tight pins, mantissas from 2 to 48 and sizes up to 2^48. I
+  compared the exposures, every row, the bounds, the sums of costs, the cap against a pinning
+  holder, and a sample of what `--emit` prints, read back. For small files I searched for a smaller
+  layout, and for a repair of each refused one. The one repair that it found aligns a record
+  needlessly, so that its holder loses its pads.
+- About 49,000 refusals, with and without a cap, against NOTES.md's rule for which pin is named.
+- 30 ways of giving the options. Keywords as names, comments that look like declarations,
+  byte-order marks, mixed line endings, files cut short or doubled, and numbers that overflow.
+- A full disk, closed input and output, a million fields, and records nested 200,000 deep.
