@@ -172,33 +172,35 @@ The proofs start at the parsed declarations, and stop at the layouts, costs, pin
 declarations that the output is printed from. They take the machine to be as src/bounds.stet
 describes it. src/rules.stet, src/outside.stet and src/redeclare.stet have their exact wording.
 
-Proved of every repair that's returned:
-- **Nothing is exposed.** At every aligned address where a record fits, a pointer to a protected
-  field reaches all of that field, no byte of another, and nothing outside its record. That holds in
-  every element of every array of records, however deeply they're nested.
+Proved of every repair that's returned (that one is found at all is only tested):
+- **Nothing is exposed.** A pointer to a protected field reaches all of that field, no byte of
+  another, and nothing outside its record. That holds wherever the record is, so long as its address
+  is a multiple of its repaired alignment, and in every element of every array of records, however
+  deeply they're nested. A pointer to an unprotected field may still reach a protected one.
 - **Fields are as declared.** Each is at its pin, aligned, inside the record and apart from the
   rest. Its size and alignment come from its type, its counts and any inner record's repaired
   layout. An `ordered` record keeps its order, and a declared `align` is kept.
-- **An exact field gets no padding on its own account.** If a protected field was exact as declared
-  and is still that size, it stays exact, and asks for no padding, and no alignment that it or its
-  type didn't have. In a record that needed repair, two fields that are each like that or
-  unprotected have only the gap between them that reaches a pin or the next aligned offset, whatever
-  pads were declared, and likewise at the record's ends.
+- **An exact field gets no padding on its own account.** A protected field that was exact as
+  declared, and is still that size, stays exact and doesn't raise its record's alignment, except by
+  its type. If it moves, it may have to start at a multiple of its granule.
+- **There's no spare padding away from inexact fields.** In a record that needed repair, each gap is
+  only what it takes to reach a pin or the next aligned offset, whatever pads were declared. That
+  leaves out the gaps beside a protected field that was inexact as declared, or has changed size.
 - **A record that exposes nothing isn't changed,** unless one inside it changed size or alignment. A
   file that exposes nothing, and is within any cap as declared, is never refused a repair, and comes
   back as declared.
 - **A record's costs add up** to its growth, or to 0 if it didn't grow. A field has a `cost` only if
-  it was exposed, so never if it was exact, and an `inner` only if the record in it changed size or
-  alignment.
+  it was exposed as declared, so never if it was exact then. It has an `inner` only if the record in
+  it changed size or alignment.
 
 Also proved:
-- The declared layouts are those of C, with the declared pads, and a gap before a pin.
+- The declared layouts are those of C, plus any pads, pins and `align` that you wrote.
 - The declarations that `--emit` works out can give no layouts but the repaired ones, in every
   offset, size and alignment. They have each field once, with just its old type, protection and pin,
   and keep `ordered`. Writing them out as text is only tested.
-- The reach that's worked out for a field is just the machine's worst rounding on each side, over
-  the addresses that the record's alignment allows.
-- The fields that are found to be exposed are just those that are.
+- A field's bounds are the machine's worst rounding on each side, no more and no less, over the
+  addresses that the record's alignment allows.
+- Every exposed field is found, and no safe field is called exposed.
 - If a pin is found to keep a record from an alignment, it really does. That field is pinned at that
   offset, which isn't a multiple of the alignment, and every layout of the file that keeps its pins
   aligns that record less.
@@ -222,8 +224,8 @@ address:
 - That valid declarations are accepted, and that a repair is found. Refusals are compared with a
   search of small files. With nested records a repair can be missed, as above.
 - That a record above the cap gets the layout and costs that it would if it were pinned there, and
-  that a cap which is already met changes nothing. Also that the cap aligns no record further, apart
-  from the rare case that's an open question in NOTES.md.
+  that a cap which is already met changes nothing. Also that the cap aligns no record further, which
+  isn't always so: NOTES.md's open question and REVIEWS.md each give a rare file where it does.
 - That a refusal names an outside pin whenever it should, which pin and record it picks, and that
   the refused record is then repaired on its own.
 - That a record of up to six fields grows no more than it has to, given the layouts of the records
