@@ -1,5 +1,74 @@
 # Reviews
 
+## 2027-01-09, a second look after `--max-align`
+Two bugs, both in how inner records give way to a pin, and neither needs the cap. No unsafe layout,
+moved pin, lost text or panic turned up. The earlier review's two bugs are still open.
+
+### 1. A record that comes after every pin is made to give way, so it grows or the file is refused
+    bounds mantissa 8;
+    record Msg { id: u32 at 0; body: u8[2001] protected at 8; }
+    record Log { text: u8[64000] protected; }
+    record Frame ordered { tag: u32; msg: Msg; crc: u32 at 2020; log: Log; }
+    record Disk { logs: Log[1000]; }
+
+**Right answer:** Log is 64,000 bytes aligned to 256, `text` costs 0, and Disk doesn't grow.
+NOTES.md aligns a record to its largest granule, and only those in a pin's way are aligned less.
+`log` comes after Frame's only pin, so just Msg is in the way. The program gives those layouts
+itself if `msg` is pinned `at 4`, which is where it goes anyway.
+
+**What it did:** Log is 64,504 bytes aligned to 4, `text` is said to cost 504, and Disk grows by
+504,000 bytes. Nothing says why. The layouts are safe.
+
+With `text: u8[64000] protected at 0;` the right answer is the same, and pinning `msg` at 4 again
+gives it. But the file is refused with exit code 1: "Frame.crc is pinned at 2020, but there's no
+room for it before 2024". README.md's limit on records that are aligned less all together is for
+those "in a pin's way", so it doesn't cover this.
+
+### 2. A file is refused though reordering one record of four fields repairs it
+    bounds mantissa 8;
+    record Msg { id: u8 at 0; body: u8[2001] protected at 8; }
+    record Frame ordered { tag: u8; msg: Msg; crc: u8 at 2017; text: u8[301] protected; }
+    record Head { a: u8; key: u8[1000] protected; n: u64; b: u8; }
+    record Page ordered { head: Head; frame: Frame; end: u8 at 3343; }
+
+**Right answer:** Head is reordered to `n`, `key`, `a`, `b` and takes 1016 bytes, so Page fits its
+pin and stays at 3344 bytes. NOTES.md says that the records in a pin's way "are reordered where
+that's smaller", and allows a refusal only where README.md gives the limit. Neither limit there
+applies: Head has four fields, and its alignment needn't change. The program gives this
+repair itself if `msg` is pinned `at 1`, where it goes anyway. What it emits then passes `--check`,
+with or without that pin.
+
+**What it did:** it exited with 1: "Page.end is pinned at 3343, but there's no room for it before
+3344". It does the same under caps of 8 and 16.
+
+I built both files by hand. Each needs a nested record with a tight pin, so they're rare.
+
+### More known gaps that could hurt, for the owner to decide
+- **A seventh field can nearly double a record that has a pin.** `record Page { tag: u8; data:
+  u8[4000]; name: u8[301] protected; flag: u8; crc: u32 at 4304; a: u32; b: u32; }` goes from 4316
+  bytes to 8308, and all the growth is shown as the cost of `name`. Another order is safe in 4316,
+  and without `b` the record doesn't grow. README.md only says that it "may not be the smallest
+  possible".
+- **`ordered` and `at` don't hold the fields of an inner record.** With `record Hdr { len: u16;
+  body: u8[1001] protected; crc: u8; }`, `record Wire ordered { h: Hdr at 0; }` still has `len`
+  moved behind `body`. Someone who describes a fixed format has to mark each level.
+- **A file that's cut short between records is taken as whole.** Even `bounds mantissa 8;` alone
+  passes `--check`, with no output.
+
+### What I tried
+- About 990,000 drawn nested files, shuffled together into 6,500 larger ones, with and without a
+  cap. No record's report changed for being beside the others. No file that was refused was repaired
+  under a tighter cap.
+- About 37,000 drawn records of 5 to 10 fields, with pads, pins and caps, against an exact search. I
+  compared refusals, sizes, whether the declared order was kept, and the costs of 7,000. The only
+  differences were the sizes of records that have over six fields and a pin or a cap.
+- Links, dangling and looping links, a slow FIFO, non-blocking pipes, odd file names, a limit on the
+  output's size, emitting onto the input, and piping the command into itself. Odd numbers, spaces
+  and control characters.
+- Speed, two runs at a time. 5,000 exposed fields took 8 s among 500 pins and 27 s among 5,000. A
+  million fields took 4 to 14 s in records of 6 to 100 with a pin each, and 37 s in one record with
+  333,333 pins.
+
 ## 2027-01-09, after `--max-align`
 Two small bugs. No unsafe layout, moved pin, lost text or panic turned up.
 
