@@ -52,17 +52,16 @@ test "a file isn't refused because a small inner record was packed badly" {
   expect is_repaired(file)
 }
 
-// README.md gives this example. Rewrite it there if the packing gets better.
-test "a file can still be refused because an inner record of seven fields is packed badly" {
+test "a file isn't refused because an inner record of seven fields was packed badly" {
   file = parser.parse(`
     bounds mantissa 8;
     record A { a: u8 at 0; big: u8[1000] protected; b: u8[7]; c: u32; d: u32; e: u32; f: u32; }
     record B { a: A at 0; b: u8 at 1024; }
     `)
-  expect search.has_repair(file) and not is_repaired(file)
+  expect search.has_repair(file) and is_repaired(file)
 }
 
-// README.md gives this example too. Q has to be aligned to 4, and P can't be aligned less than 8.
+// README.md gives this example. Q has to be aligned to 4, and P can't be aligned less than 8.
 test "a file can still be refused because only some of its inner records can be aligned less" {
   file = parser.parse(`
     bounds mantissa 2 step 3;

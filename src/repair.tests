@@ -61,6 +61,12 @@ test "fields are put in the order that wastes least around a pin" {
     == "a@0 b@1 big@8 size 1008 align 4"
 }
 
+test "a seventh field doesn't push a large one past a pin" {
+  fields = `tag: u8; data: u8[4000]; name: u8[301] protected; flag: u8; crc: u32 at 4304;`
+  expect repaired("record Page \{ {fields} a: u32; }").ends_with("size 4312 align 4")
+  expect repaired("record Page \{ {fields} a: u32; b: u32; }").ends_with("size 4316 align 4")
+}
+
 test "a field that no longer fits before a pin moves past it, unless the record is ordered" {
   fields = `{ big: u8[1001] protected; a: u8; b: u8 at 1004; }`
   expect repaired("record A {fields}") == "big@0 b@1004 a@1005 size 1008 align 4"
