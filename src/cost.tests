@@ -128,7 +128,7 @@ fn is_exposed(take file: Declarations, field: Size) -> Bool {
 data Step { field: Size, is_inner: Bool, size: Int? }
 
 // Repairs the last record a change at a time, given the repaired layouts of those before it.
-fn steps_of(take file: Declarations, repaired: [Sketch]) -> List<Step> {
+fn steps_of(take file: Declarations, repaired: [Sketch], cap: Int = 1 << 48) -> List<Step> {
   last = file.records.size - 1
   declared = audit.as_in_c(file)
   exposed = declared[last].places.map(place => place.field).filter(field => is_exposed(file, field))
@@ -140,12 +140,12 @@ fn steps_of(take file: Declarations, repaired: [Sketch]) -> List<Step> {
   for field in 0..file.records[last].fields.size {
     :record(inner) = file.records[last].fields[field].element else continue
     file.records[last].fields[field].element = :record(last + inner)
-    steps.push(Step { field, is_inner: true, size: search.least_size(file, shapes, last) })
+    steps.push(Step { field, is_inner: true, size: search.least_size(file, shapes, last, cap) })
   }
 
   for field in exposed {
     file.records[last].fields[field].is_protected = true
-    steps.push(Step { field, is_inner: false, size: search.least_size(file, shapes, last) })
+    steps.push(Step { field, is_inner: false, size: search.least_size(file, shapes, last, cap) })
   }
 
   steps
@@ -180,6 +180,33 @@ test "each inner record pays what it adds, even where it leaves its holder with 
   }
 
   expect shared > 1000 and stranded > 40 and won_back > 300
+}
+
+test "each change to a record of up to ten fields pays what it adds, with any pins or cap" {
+  set_time_limit(120s)
+  (field_count, seeds) = each((7, 200), (8, 100), (9, 50), (10, 30))
+  is_capped = each(false, true)
+  var shared = 0
+  for seed in 0..seeds {
+    file = samples.crowded(u64(seed), field_count)
+    (declared, last) = (plan.as_declared(file), file.records.size - 1)
+    cap = if is_capped { declared[last].align << (seed % 2) } else { bounds.address_space }
+    repairs = plan.repaired(file, declared, cap) catch _ { continue }
+    if repairs.layouts[last].size <= declared[last].size { continue }
+
+    steps = steps_of(file, audit.sketches(repairs.layouts), cap)
+    var paid_up_to: Int = declared[last].size
+    for at, step in steps {
+      cost = repairs.costs[last][step.field]
+      paid_up_to += if step.is_inner { cost.inner } else { cost.own }
+      kept = steps[at..].filter_map(later => later.size).min() else panic("there's a repair")
+      expect paid_up_to == max(kept, declared[last].size)
+    }
+
+    if repairs.costs[last].count(cost => cost != Cost {}) > 1 { shared += 1 }
+  }
+
+  expect shared > seeds / 10
 }
 
 test "adding slots up gives the same sizes as arranging them" {

@@ -218,3 +218,21 @@ test "a small record grows no more than it has to, in any order and at any align
 
   expect grown > 1000
 }
+
+test "a record of up to ten fields grows no more than it has to, with any pins or cap" {
+  set_time_limit(120s)
+  (field_count, seeds) = each((5, 2000), (6, 1000), (7, 600), (8, 300), (9, 150), (10, 100))
+  is_capped = each(false, true)
+  var grown = 0
+  for seed in 0..seeds {
+    file = samples.crowded(u64(seed), field_count)
+    (declared, last) = (as_declared(file), file.records.size - 1)
+    cap = if is_capped { declared[last].align << (seed % 2) } else { address_space }
+    layouts = audit.sketches(repaired(file, declared, cap).layouts) catch _ { continue }
+    if layouts[last].size <= declared[last].size { continue }
+    grown += 1
+    expect layouts[last].size == search.least_size(file, layouts, last, cap)
+  }
+
+  expect grown > seeds / 4
+}

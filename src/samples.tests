@@ -33,6 +33,24 @@ pub fn declarations(seed: u64, has_pins: Bool, scale: Scale = Scale {}) -> Decla
   made
 }
 
+// Returns a few small records, and then one of this many fields that may hold them. That one may be
+// reordered, and up to about half of its fields are pinned, with little room to spare.
+pub fn crowded(seed: u64, field_count: Size) -> Declarations {
+  var rng = random.new(seed)
+  var made = keys(edit rng)
+  made.records.truncate(rng.below(2))
+  (at, pins) = (made.records.size, rng.below(5))
+  made.records.push(Record { name: "Crowded", fields: [] })
+  for number in 0..field_count {
+    var added = field("f{number}", at, tiny, edit rng)
+    if rng.below(2) == 0 and added.element is :scalar(_) { added.element = :scalar(:u8) }
+    made.records[at].fields.push(added)
+    if rng.below(field_count) < pins { pin_last_field(edit made, tiny, edit rng) }
+  }
+
+  made
+}
+
 // Returns a few records that each have a protected array, and then several that hold earlier ones.
 // Some of those pin what they hold, and some have just enough room for its repair.
 pub fn nested(seed: u64) -> Declarations {

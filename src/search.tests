@@ -32,9 +32,9 @@ pub fn needs_no_repair(file: Declarations, declared: [Sketch], done: [Sketch]) -
   }) and not audit.exposes(file, copy done + [declared[at]], at)
 }
 
-// Returns the record's smallest safe size, if it has a safe layout.
-pub fn least_size(file: Declarations, inner: [Sketch], at: Size) -> Int? {
-  safe_shapes(file, inner, at).map(shape => shape.size).min()
+// Returns the record's smallest safe size, if it has a safe layout that's within the cap.
+pub fn least_size(file: Declarations, inner: [Sketch], at: Size, cap: Int = 1 << 48) -> Int? {
+  safe_shapes(file, inner, at).filter(shape => shape.align <= cap).map(shape => shape.size).min()
 }
 
 // Returns the record's smallest safe size at each alignment that has one, with no places.
@@ -50,7 +50,7 @@ pub fn safe_shapes(file: Declarations, inner: [Sketch], at: Size) -> List<Sketch
   var shapes = List<Sketch>()
   loop {
     search = Search { file, inner, align, is_ordered: record.is_ordered }
-    if search.least_end(record.fields, 0, 0) is some(end) {
+    if search.least_end(record.fields) is some(end) {
       shapes.push(Sketch { size: end.round_up(align), align, places: [] })
     }
 
@@ -59,18 +59,32 @@ pub fn safe_shapes(file: Declarations, inner: [Sketch], at: Size) -> List<Sketch
   }
 }
 
-// Returns where these fields' bounds end at best, after others whose bytes and bounds end as given.
-fn Search.least_end(self, fields: [Field], bytes_end: Int, bounds_end: Int) -> Int? {
-  if fields.is_empty() { return bounds_end }
-  var ends = List<Int>()
-  for next in 0..if @is_ordered { 1 } else { fields.size } {
-    rest = copy fields[..next] + copy fields[next + 1..]
-    for (end, high) in @choices(fields[next], bytes_end, bounds_end) {
-      if @least_end(rest, end, high) is some(last) { ends.push(last) }
+// Returns where the fields' bounds end at best. Each set of them, written as bits, has a list of
+// where its bytes and bounds can end if it comes first.
+fn Search.least_end(self, fields: [Field]) -> Int? {
+  var ends = List.filled(1 << fields.size, List<(Int, Int)>())
+  ends[0].push((0, 0))
+  for placed in 0..ends.size {
+    for (bytes_end, bounds_end) in earliest(ends[placed]) {
+      for next, field in fields {
+        bit = 1 << next
+        if placed & bit != 0 or (@is_ordered and placed != bit - 1) { continue }
+        ends[placed | bit].append(@choices(field, bytes_end, bounds_end))
+      }
     }
   }
 
-  ends.min()
+  ends[ends.size - 1].map(end => end.1).min()
+}
+
+// Leaves out each pair of ends where another is no later in both.
+fn earliest(ends: [(Int, Int)]) -> List<(Int, Int)> {
+  var kept = List<(Int, Int)>()
+  for end in ends.sorted() {
+    if kept.all(other => end.1 < other.1) { kept.push(end) }
+  }
+
+  kept
 }
 
 // Returns where the field's bytes and bounds end, for each offset that's safe and worth trying. A
