@@ -26,9 +26,10 @@
 8. What `--emit` prints declares exactly the repaired layouts: every offset, size and alignment. So
    it passes `--check`, and emitting it again changes no byte.
 9. Emitting loses no field, protection, pin, `ordered` or comment, and adds no pin.
-10. A file without pads gets the same report as it did before there were pads, as fast.
+10. Pads and `--max-align` make no difference to a run that doesn't use them, in answers or speed.
 11. No layout that I'm given under `--max-align N` is aligned to more than N.
-12. Without `--max-align`, every answer is as it was before there was that option, and as fast.
+12. A record of up to ten fields grows no more than it has to, given the layouts of those in it, and
+    within the alignment that a cap or another record's pin leaves it.
 
 ## Other rules
 - Addresses have 48 bits, and README.md gives the bounds encoding.

@@ -129,6 +129,27 @@ A file that's repaired without the cap may be refused with it, with exit code 1:
 `--emit` writes the capped layouts but not the cap, so give the option again after you edit the
 file. `--check` repairs nothing, and can't be used with it.
 
+## Records of more than ten fields
+A record of up to ten fields grows no more than it has to. A wider one is packed by a quick rule, so
+**one that has a pin can come out far too large**. This goes from 4332 bytes to 8308, because `data`
+is pushed past the pin, and all of that is shown as the cost of `name`:
+
+    bounds mantissa 8;
+    record Page {
+      tag: u8; data: u8[4000]; name: u8[301] protected; flag: u8; crc: u32 at 4304;
+      a: u32; b: u32; c: u32; d: u32; e: u32; f: u32;
+    }
+
+So if a wide record grows by much more than its granules, look for a large field that moved past a
+pin, and do one of these:
+- Move some fields into a record of their own, until ten or fewer are left. With `a` to `f` in one,
+  Page stays at 4332 bytes.
+- Reorder the fields by hand, since your order is kept unless another is smaller. With `flag` before
+  `name`, Page stays at 4332 too.
+- Pin the large field where it is. With `data` at 1, Page takes 4612.
+
+A wide record that's capped, or pinned in another, may not be the smallest possible either.
+
 ## When it finds no repair
 A record that's alone in its file is refused only if no safe layout keeps its pins, any `ordered`
 and any cap, unless it's near 2^48 bytes. One that another record pins can only be aligned as far as
@@ -149,15 +170,9 @@ so there may be others to move. None is named if the record is refused on its ow
 rules out its alignments, as when a record inside it was aligned less to make room in another.
 
 With nested records, **a file that has a safe layout can be refused**. The command packs the inner
-records and aligns them less to make room, but it only tries every order of one that has up to six
-fields. This is refused, because A comes out at 1028 bytes:
-
-    bounds mantissa 8;
-    record A { a: u8 at 0; big: u8[1000] protected; b: u8[7]; c: u32; d: u32; e: u32; f: u32; }
-    record B { a: A at 0; b: u8 at 1024; }
-
-With `b` declared before `big`, A takes 1024 bytes, and the file is repaired. The records in a pin's
-way are also aligned less all together, so this is refused, since Q has to be and P can't be:
+records and aligns them less to make room, but one of more than ten fields may be packed badly, as
+above. The records in a pin's way are also aligned less all together, so this is refused, since Q
+has to be and P can't be:
 
     bounds mantissa 2 step 3;
     record P { key: u8[8] protected at 0; }
@@ -228,9 +243,9 @@ address:
   isn't always so: NOTES.md's open question and REVIEWS.md each give a rare file where it does.
 - That a refusal names an outside pin whenever it should, which pin and record it picks, and that
   the refused record is then repaired on its own.
-- That a record of up to six fields grows no more than it has to, given the layouts of the records
-  in it. A larger one that has pins, or is pinned in another, may not be the smallest possible. Each
-  record is made small for its own sake, which isn't always best for one that holds it.
+- That a record of up to ten fields grows no more than it has to, with any pins or cap, given the
+  layouts of the records in it. Each record is made small for its own sake, which isn't always best
+  for one that holds it.
 
 ## Speed
 A million fields in 100,000 records take about two seconds, or three with pins. Within one record

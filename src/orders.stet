@@ -1,60 +1,139 @@
-// Tries every order of a small record's fields, since packing around pins can miss the best one.
+// Searches the orders of a small record's fields, since packing around pins can miss the best one.
 import ./bounds { Alignment }
-import ./layout { Layout, Slot, align_up, offset_for }
+import ./layout { Slot, align_up }
 
-// The time that this takes can grow with the factorial of the number of slots.
-const most_slots = 6
+// The time that this takes can grow exponentially with the number of slots.
+const most_slots = 10
 
+// A slot's padding first rounds its bytes out to a block. If its record is aligned to less than its
+// granule, the rest is a margin that's the same on both sides. Neighbors can share just that, so
+// two blocks have to be apart by the wider of their margins.
+data Block { length: Size, margin: Size, align: Alignment, pinned_start: Size? }
+
+fn Block.of(slot: Slot) -> Block {
+  rounding = slot.before & (slot.align - 1)
+  margin = slot.before - rounding
+  Block {
+    length: rounding + slot.member.size + slot.after - margin,
+    margin,
+    align: slot.align,
+    pinned_start: slot.member.pin.map(pin => Size(pin - rounding)),
+  }
+}
+
+// Where a block ends, and its margin.
+data Edge { end: Size = 0, margin: Size = 0 }
+
+fn Edge.is_no_later(self, other: Edge) -> Bool {
+  @end <= other.end and @end + @margin <= other.end + other.margin
+}
+
+// Blocks are named by their positions in `blocks`, and a set of them has a bit for each.
 type Search {
-  slots: [Slot],
+  blocks: List<Block>,
   align: Alignment,
-  order: List<Size>,  // Positions in `slots`, beginning with those that are placed.
-  longest: Int,       // An order is only an improvement if it takes no more bytes than this.
+  loose: List<Size>,        // Those with no pin, longest first.
+  order: List<Size>,        // This begins with those that are placed.
+  longest: Int,             // An order is only an improvement if it takes no more bytes than this.
+  tried: List<Edge?> = [],  // Where each set ended when the search last went on from it.
   best: List<Size>? = none,
 }
 
-// Returns the slots in the order that's smallest, if they're few and it's smaller than `known`.
-pub fn smaller_than(slots: [Slot], known: Layout) -> List<Slot>? {
+// Returns the slots in the order that's smallest, if they're few and it takes at most `most` bytes.
+// The pinned slots have to come in order of offset.
+pub fn smallest(slots: [Slot], least_align: Alignment, most: Size) -> List<Slot>? {
   claim if result is some(found) {
     every slot in found { slots.has(slot) }
   }
 
   if slots.size > most_slots { return none }
-  var search = Search {
-    slots,
-    align: known.align,
-    order: List.filled_by(slots.size, at => Size(at)),
-    longest: known.size - known.align,
-  }
+  var align = least_align
+  for slot in slots { align = max(align, slot.align) }
 
-  search.go_on(0, 0, 0)
+  blocks = slots.map(slot => Block.of(slot))
+  order = List.filled_by(slots.size, at => Size(at))
+  loose = order.filter(at => blocks[at].pinned_start is none).sorted_by(at => -blocks[at].length)
+  var search = Search { blocks, align, loose, order, longest: most & ~(align - 1) }
+  if not search.may_finish(0, Edge {}) { return none }
+
+  search.tried = List.filled(1 << slots.size, none)
+  search.go_on(0, 0, Edge {})
   best = try search.best
   best.map(at => slots[at])
 }
 
-// Tries each slot that's left as the next, after `placed` whose bytes and padding end as given.
-fn Search.go_on(edit self, placed: Size, bytes_end: Size, padding_end: Size) {
-  slots = @slots
-  least_left = @order[placed..].sum(at => slots[at].member.size + slots[at].after)
-  if padding_end + least_left > @longest { return }
-  if placed == slots.size {
+// Tries each block that's left as the next, after the `count` in the set `placed`.
+fn Search.go_on(edit self, count: Size, placed: Size, edge: Edge) {
+  if @tried[placed] is some(earlier) and earlier.is_no_later(edge) { return }
+  @tried[placed] = edge
+  if not @may_finish(placed, edge) { return }
+  if count == @blocks.size {
     @best = @order
-    @longest = align_up(padding_end, @align) - @align
+    @longest = align_up(edge.end + edge.margin, @align) - @align
     return
   }
 
-  // A slot that doesn't fit now won't fit after any other, so that's looked for first.
-  var ends = [Size(0); most_slots]
-  for next in placed..slots.size {
-    slot = slots[@order[next]]
-    offset = offset_for(slot, max(padding_end, bytes_end + slot.before)) catch _ { return }
-    ends[next] = offset + slot.member.size
-    if ends[next] + slot.after > @longest { return }
+  for next in count..@blocks.size {
+    at = @order[next]
+    block = @blocks[at]
+    earliest = edge.end + max(edge.margin, block.margin)
+    start = block.pinned_start else align_up(earliest, block.align)
+    if start < earliest { continue }
+
+    @order.swap(count, next)
+    @go_on(count + 1, placed | (1 << at), Edge { end: start + block.length, margin: block.margin })
+    @order.swap(count, next)
+  }
+}
+
+// The room before a pin, or after the last. In any order, the blocks in it take their lengths and
+// their margins, and once more the widest margin in it or at either end.
+data Gap { room: Int = 0, widest: Size = 0 }
+
+fn Gap.spare(self) -> Int { @room - @widest }
+
+// Whether the blocks that are left would fit around the pins if they didn't have to be aligned.
+// That doesn't depend on their order, so it's far quicker to rule out.
+fn Search.may_finish(self, placed: Size, from: Edge) -> Bool {
+  var gaps = [Gap {}; most_slots + 1], last = 0, edge = from, needed = 0
+  for at, block in @blocks {
+    if placed & (1 << at) != 0 { continue }
+    if block.pinned_start is some(start) {
+      gaps[last] = Gap { room: start - edge.end, widest: max(edge.margin, block.margin) }
+      edge = Edge { end: start + block.length, margin: block.margin }
+      last += 1
+    } else {
+      needed += block.length + block.margin
+    }
   }
 
-  for next in placed..slots.size {
-    @order.swap(placed, next)
-    @go_on(placed + 1, ends[next], ends[next] + slots[@order[placed]].after)
-    @order.swap(placed, next)
+  gaps[last] = Gap { room: @longest - edge.end, widest: edge.margin }
+  gaps[..=last].all(gap => gap.spare() >= 0)
+    and @can_share(edit gaps[..=last], placed, 0, gaps[..=last].sum(gap => gap.spare()) - needed)
+}
+
+// Tries each of `@loose[from..]` in each gap, unless it's placed. `slack` is the room that all of
+// the gaps would have left over.
+fn Search.can_share(self, edit gaps: [Gap], placed: Size, from: Size, slack: Int) -> Bool {
+  if slack < 0 { return false }
+  skipped = @loose[from..].find_where(at => placed & (1 << at) == 0) else return true
+  block = @blocks[@loose[from + skipped]]
+  for at in 0..gaps.size {
+    was = gaps[at]
+    now = Gap {
+      room: was.room - block.length - block.margin,
+      widest: max(was.widest, block.margin),
+    }
+
+    if now.spare() < 0 { continue }
+
+    gaps[at] = now
+    if @can_share(edit gaps, placed, from + skipped + 1, slack - (now.widest - was.widest)) {
+      return true
+    }
+
+    gaps[at] = was
   }
+
+  false
 }

@@ -70,7 +70,7 @@ pub fn Job.arrange(self, slots: [Slot]) -> Layout fails Misfit {
   for slot in slots { least_align = max(least_align, slot.member.align) }
   while align > least_align and not @is_small_enough(best) {
     align /= 2
-    tried = @in_best_order(@aligned_within(slots, align)) catch _ { break }
+    tried = @in_best_order(@aligned_within(slots, align), best.size) catch _ { break }
 
     // Less alignment never shortens the padding, so it can only save what the size was rounded by.
     if tried.size - align >= best.size { break }
@@ -96,8 +96,9 @@ fn Job.aligned_within(self, slots: [Slot], most_align: Alignment) -> List<Slot> 
   })
 }
 
-// Keeps the declared order, unless another is smaller and the record grows or is cramped.
-fn Job.in_best_order(self, slots: [Slot]) -> Layout fails Misfit {
+// Keeps the declared order, unless another is smaller and the record grows or is cramped. A
+// layout of more than `most` bytes is of no use, so the result may be any if they all are.
+fn Job.in_best_order(self, slots: [Slot], most: Size = address_space) -> Layout fails Misfit {
   claim if succeeds and every at, slot in slots { slot.member.field == at } {
     rules.keeps_attributes(@record, result)
   }
@@ -108,15 +109,19 @@ fn Job.in_best_order(self, slots: [Slot]) -> Layout fails Misfit {
   }
 
   if @record.is_ordered { return @place(slots) }
-  in_order = @place(slots) catch _ { return @reordered(slots) }
+  in_order = @place(slots) catch _ { return @reordered(slots, most) }
   if @is_small_enough(in_order) { return in_order }
-  reordered = @reordered(slots) catch _ { return in_order }
+  reordered = @reordered(slots, min(most, in_order.size - 1)) catch _ { return in_order }
   if reordered.size < in_order.size { reordered } else { in_order }
 }
 
-fn Job.reordered(self, slots: [Slot]) -> Layout fails Misfit {
-  packed = @place(packing.reorder(slots))
-  better = orders.smaller_than(slots, packed) else return packed
+fn Job.reordered(self, slots: [Slot], most: Size) -> Layout fails Misfit {
+  packed = @place(packing.reorder(slots)) catch misfit {
+    return @place(orders.smallest(slots, @record.align, most) else fail misfit)
+  }
+
+  if @packs_tightly(slots) { return packed }
+  better = orders.smallest(slots, @record.align, min(most, packed.size - 1)) else return packed
   @place(better)
 }
 

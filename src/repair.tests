@@ -67,6 +67,25 @@ test "a seventh field doesn't push a large one past a pin" {
   expect repaired("record Page \{ {fields} a: u32; b: u32; }").ends_with("size 4316 align 4")
 }
 
+// README.md gives this example. Rewrite it there if the packing gets better.
+test "an eleventh field can still push a large one past a pin, unless the user steps in" {
+  head = `tag: u8; data: u8[4000]; name: u8[301] protected; flag: u8; crc: u32 at 4304;`
+  tail = `a: u32; b: u32; c: u32; d: u32; e: u32; f: u32;`
+  page = "record Page \{ {head} {tail} }"
+  expect repaired(page).ends_with("size 8308 align 4")
+  expect repaired("record Tail \{ {tail} } " + page.replace(tail, "tail: Tail;"))
+    .ends_with("size 4332 align 4")
+  expect repaired(page.replace("flag: u8;", "").replace("name:", "flag: u8; name:"))
+    .ends_with("size 4332 align 4")
+  expect repaired(page.replace("u8[4000]", "u8[4000] at 1")).ends_with("size 4612 align 4")
+}
+
+test "an order is found even where packing the fields would overflow the address space" {
+  half = 1 << 47
+  fields = "tag: u8; data: u8[{half}]; name: u8[301] protected; flag: u8; crc: u32 at {half + 304};"
+  expect repaired("record A \{ {fields} a: u32; }").ends_with("size {half + 312} align 4")
+}
+
 test "a field that no longer fits before a pin moves past it, unless the record is ordered" {
   fields = `{ big: u8[1001] protected; a: u8; b: u8 at 1004; }`
   expect repaired("record A {fields}") == "big@0 b@1004 a@1005 size 1008 align 4"

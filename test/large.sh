@@ -67,6 +67,22 @@ report_and_emit 1 "a wide record with pins"
 wide_record 2000 0 > in
 report_and_emit 1 "a capped wide record" 16
 
+# Once they're padded, these fields no longer fit before their pins, so every record is searched.
+awk 'BEGIN {
+  print "bounds mantissa 8;"
+  for (i = 0; i < 10000; i++) {
+    printf "record R%d {", i
+    for (j = end = 0; j < 10; j++) {
+      size = 5000 + (i * 10 + j) * (i + j) * 7919 % 85000
+      if (j == 9 - i % 3 || j == i % 7) printf " p%d: u8 at %d;", j, end++
+      else { printf " f%d: u8[%d] protected;", j, size; end += size }
+    }
+    print " }"
+  }
+}' > in
+report_and_emit 10000 "many records of ten fields with pins"
+report_and_emit 10000 "many capped records of ten fields with pins" 16
+
 awk 'BEGIN {
   print "bounds mantissa 8; record Noisy { key: u8[1001] protected;"
   for (i = 0; i < 500000; i++) printf "pad 4; # %d\r\n", i
