@@ -481,6 +481,80 @@ test "a record of ten fields with pins grows by no more than it has to" with sce
   with_tool(() => { expect run_command("", input) == printed(expected) })
 }
 
+test "a record that comes after every pin doesn't give way" with scenarios {
+  records = `
+    record Msg { id: u32 at 0; body: u8[2001] protected at 8; }
+    record Log { text: u8[64000] protected; }
+    record Frame ordered { tag: u32; msg: Msg; crc: u32 at 2020; log: Log; }
+    record Disk { logs: Log[1000]; }
+    `
+  expected = `
+    record Msg
+    declared: 2012 bytes aligned to 4
+    exposure: body can reach 4 bytes past the record
+    repaired: 2016 bytes aligned to 4 (+4)
+    offset  was  size  cost  inner  field      type      bounds   notes
+         0    0     4               id         u32                pinned
+         4          4               (padding)
+         8    8  2001     4         body       u8[2001]  4..2016  pinned
+      2009          7               (padding)
+
+    record Log
+    declared: 64000 bytes aligned to 1
+    exposure: text can reach 255 bytes before the record, 255 bytes past the record
+    repaired: 64000 bytes aligned to 256 (+0)
+    offset  was   size  cost  inner  field  type       bounds  notes
+         0    0  64000     0         text   u8[64000]  exact
+
+    record Frame
+    declared: 66024 bytes aligned to 4
+    repaired: 66048 bytes aligned to 256 (+24)
+    offset   was   size  cost  inner  field      type  bounds  notes
+         0     0      4               tag        u32
+         4     4   2016            0  msg        Msg
+      2020  2020      4               crc        u32           pinned
+      2024           24               (padding)
+      2048  2024  64000           24  log        Log
+
+    record Disk
+    declared: 64000000 bytes aligned to 1
+    repaired: 64000000 bytes aligned to 256 (+0)
+    offset  was      size  cost  inner  field  type       bounds  notes
+         0    0  64000000            0  logs   Log[1000]          stride 64000
+    `
+  with_tool(() => { expect run_on("", records) == printed(expected) })
+}
+
+test "a file isn't refused because a record after every pin can't give way" with scenarios {
+  records = `
+    record Msg { id: u32 at 0; body: u8[2001] protected at 8; }
+    record Log { text: u8[64000] protected at 0; }
+    record Frame ordered { tag: u32; msg: Msg; crc: u32 at 2020; log: Log; }
+    record Disk { logs: Log[1000]; }
+    `
+  expected = `
+    bounds mantissa 8;
+    record Msg {
+      id: u32 at 0;
+      body: u8[2001] protected at 8;
+      pad 7;
+    }
+    record Log align 256 {
+      text: u8[64000] protected at 0;
+    }
+    record Frame ordered {
+      tag: u32;
+      msg: Msg;
+      crc: u32 at 2020;
+      log: Log;
+    }
+    record Disk {
+      logs: Log[1000];
+    }
+    `
+  with_tool(() => { expect run_on("--emit", records) == printed(expected) })
+}
+
 test "--check lists the exposures, and exits with 1 if there are any" with scenarios {
   with_tool(() => {
     expect run_command("--check packet") == printed(
