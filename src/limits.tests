@@ -150,3 +150,39 @@ fn is_tightened(file: Declarations) -> Bool {
   start = for_cap(file, declared, address_space)
   tightened(file, declared, start) != start
 }
+
+// Returns a record of one protected array that's pinned at 0 or not at all, and its repair.
+fn tail_for(file: Declarations, seed: Int) -> (Record, plan.Repairs) {
+  text = Field {
+    name: "text",
+    element: :scalar(:u8),
+    dimensions: [1 + seed % 97],
+    is_protected: true,
+    pin: if seed % 3 == 0 { 0 } else { none },
+  }
+
+  alone = Declarations { ..file, records: [Record { name: "Tail", fields: [text] }] }
+  (alone.records[0], plan.repaired(alone, plan.as_declared(alone)))
+}
+
+test "a field after an ordered record's last pin changes nothing but that record" {
+  var tight_files = 0
+  for seed in 0..10_000 {
+    file = samples.nested(u64(seed))
+    before = plan.repaired(file, plan.as_declared(file)) catch _ { continue }
+    if is_tightened(file) { tight_files += 1 }
+
+    // Nothing holds the last record, so there's no pin further out.
+    last = file.records.size - 1
+    (tail, alone) = tail_for(file, seed)
+    var longer = copy file
+    longer.records.insert(last, tail)
+    longer.records[last + 1].fields.push(Field { name: "tail", element: :record(last) })
+
+    after = plan.repaired(longer, plan.as_declared(longer))
+    expect after.layouts[..=last] == copy before.layouts[..last] + alone.layouts
+    expect after.costs[..=last] == copy before.costs[..last] + alone.costs
+  }
+
+  expect tight_files > 200
+}
