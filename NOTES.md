@@ -59,6 +59,10 @@
   and then their alignment is halved until it fits. None is aligned less than it was declared, and
   one with nothing to repair is left alone. If that fails too, the refusal names the furthest record
   that any attempt got to.
+- In an `ordered` record, the fields in the way of its pins are the last pinned one and those before
+  it, or all of them if it outgrows the address space. In any other, they're the pinned ones. The
+  records in those fields give way, at any depth. One in another field may still have to, for a pin
+  further out or in another holder.
 - Otherwise a repair aligns the record to its largest granule, unless it grows and is smaller with
   less alignment and more padding.
 - At that alignment the declared order is kept, unless it no longer fits the pins, or it makes the

@@ -2,9 +2,9 @@
 // alignment. A record that's aligned less is still safe, since its protected fields are padded to
 // make up for it.
 import ./bounds { Alignment, address_bits, address_space }
-import ./layout { Layout }
+import ./layout { Layout, Misfit }
 import ./plan
-import ./records { Declarations, Record }
+import ./records { Declarations, Field, Record }
 import ./repair { Limit }
 
 // Returns the limits that a repair starts from. Where it can, it applies the cap only to the
@@ -90,39 +90,59 @@ pub fn repaired_layouts(
 
 fn layouts_from(declarations: Declarations, declared: [Layout], start: [Limit]) -> List<Layout>? {
   trial = try_limits(declarations, declared, tightened(declarations, declared, start))
-  if trial.is_refused.has(true) { none } else { trial.layouts }
+  if trial.first_refused() < declared.size { none } else { trial.layouts }
 }
 
 // Each list has an item for each record. One that's refused is left as it was declared.
-data Trial { layouts: List<Layout> = [], is_refused: List<Bool> = [] }
+data Trial { layouts: List<Layout> = [], misfits: List<Misfit?> = [] }
 
-fn Trial.first_refused(self) -> Size { @is_refused.find(true) else @is_refused.size }
+fn Trial.first_refused(self) -> Size {
+  @misfits.find_where(misfit => misfit is not none) else @misfits.size
+}
 
 fn try_limits(declarations: Declarations, declared: [Layout], limits: [Limit]) -> Trial {
   var trial = Trial {}
   for at, limit in limits {
-    repaired = some(plan.next_job(declarations, declared, trial.layouts, limit).repair()) catch _ {
-      none
+    repaired = plan.next_job(declarations, declared, trial.layouts, limit).repair() catch misfit {
+      trial.misfits.push(misfit)
+      trial.layouts.push(declared[at])
+      continue
     }
 
-    trial.is_refused.push(repaired is none)
-    trial.layouts.push(repaired else declared[at])
+    trial.misfits.push(none)
+    trial.layouts.push(repaired)
   }
 
   trial
 }
 
 // Returns whether each record may be in the way of a refused one's pins, however deep inside it.
-// A field that can be moved past all of the pins is never in the way.
 fn blamed(records: [Record], trial: Trial) -> List<Bool> {
   var is_blamed = List.filled(records.size, false)
   for at, record in reverse records {
-    if not is_blamed[at] and not trial.is_refused[at] { continue }
-    for field in record.fields {
-      :record(inner) = field.element else continue
-      if is_blamed[at] or record.is_ordered or field.pin is not none { is_blamed[inner] = true }
+    if is_blamed[at] {
+      for inner in held_by(record.fields) { is_blamed[inner] = true }
+    } else if trial.misfits[at] is some(misfit) {
+      for inner in in_the_way(record, misfit) { is_blamed[inner] = true }
     }
   }
 
   is_blamed
+}
+
+// Returns the records that a refused one holds in the way of its pins. A field that's after all of
+// the pins, or can be moved there, is in the way of none. But the end of the address space comes
+// after every field.
+fn in_the_way(record: Record, misfit: Misfit) -> List<Size> {
+  if not record.is_ordered {
+    return held_by(record.fields.filter(field => field.pin is not none))
+  }
+
+  if misfit is :too_large { return held_by(record.fields) }
+  last = record.fields.find_last_where(field => field.pin is not none) else panic("a pin misfits")
+  held_by(record.fields[..=last])
+}
+
+fn held_by(fields: [Field]) -> List<Size> {
+  fields.filter_map(field => if field.element is :record(inner) { inner } else { none })
 }

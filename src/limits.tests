@@ -1,6 +1,5 @@
 import ./audit { Sketch }
 import ./parser
-import ./records { Field }
 import ./samples
 import ./search
 
@@ -89,6 +88,32 @@ test "records that aren't in the way keep their alignment" {
   expect shapes_in("{tight} {others}")[2] == (32, 8)
 }
 
+test "a record after the last pin still gives way to a pin further out, or in another holder" {
+  records = `
+    bounds mantissa 8;
+    record Msg { id: u32 at 0; body: u8[2001] protected at 8; }
+    record Log { id: u32 at 0; text: u8[2001] protected at 8; }
+    record Frame ordered { tag: u32; msg: Msg; crc: u32 at 2020; log: Log; }
+    `
+  expect shapes_in(records)[1] == (2016, 8)
+
+  holder = each(
+    `record Wire ordered { tag: u32; frame: Frame; end: u8 at 4044; }`,
+    `record Disk ordered { tag: u32; log: Log; end: u8 at 2020; }`,
+  )
+  expect shapes_in(records + holder)[1] == (2016, 4)
+}
+
+test "the records in an ordered one give way to the end of the address space" {
+  expect shapes_in(`
+    bounds mantissa 8;
+    record A { a: u8; big: u8[1001] protected; b: u64; c: u8; }
+    record Key { big: u8[1001] protected; }
+    record All ordered { all: A[0x3fffffffff]; key: Key; rest: u8[23]; }
+    `)[0]
+    == (1016, 8)
+}
+
 test "a refusal names the record that has no repair, and not an earlier one that has" {
   hopeless = `record R2 ordered { f0: u8; f1: R0; f2: u8 at 27; }`
   expect shapes_in("{tight} {hopeless}") fails plan.Refusal { record: 2, .. }
@@ -168,7 +193,7 @@ fn tail_for(file: Declarations, seed: Int) -> (Record, plan.Repairs) {
 test "a field after an ordered record's last pin changes nothing but that record" {
   var tight_files = 0
   for seed in 0..10_000 {
-    file = samples.nested(u64(seed))
+    file = samples.tight_pins(u64(seed))
     before = plan.repaired(file, plan.as_declared(file)) catch _ { continue }
     if is_tightened(file) { tight_files += 1 }
 
@@ -184,5 +209,5 @@ test "a field after an ordered record's last pin changes nothing but that record
     expect after.costs[..=last] == copy before.costs[..last] + alone.costs
   }
 
-  expect tight_files > 200
+  expect tight_files > 400
 }

@@ -552,7 +552,7 @@ test "a file isn't refused because a record after every pin can't give way" with
       logs: Log[1000];
     }
     `
-  with_tool(() => { expect run_on("--emit", records) == printed(expected) })
+  with_tool(() => { expect run_on("--emit", "{records}\n") == printed(expected) })
 }
 
 test "--check lists the exposures, and exits with 1 if there are any" with scenarios {

@@ -71,6 +71,28 @@ pub fn nested(seed: u64) -> Declarations {
   made
 }
 
+// Returns a few records that each have a protected array, and then several ordered ones that hold
+// earlier ones. Each has a pin that often leaves room only if the records in its way are aligned
+// less, and may have a protected array or a pad after that.
+pub fn tight_pins(seed: u64) -> Declarations {
+  var rng = random.new(seed)
+  var made = keys(edit rng)
+  first_holder = made.records.size
+  for at in first_holder..first_holder + 1 + rng.below(3) {
+    lead = Field { name: "lead", element: :scalar(:u8), dimensions: [1 + rng.below(3)] }
+    made.records.push(Record { name: "R{at}", fields: [lead], is_ordered: true })
+    for number in 0..1 + rng.below(2) {
+      made.records[at].fields.push(held("f{number}", at, edit rng))
+    }
+
+    pin_end(edit made, cap: 1 << rng.below(3))
+    if rng.below(2) == 0 { made.records[at].fields.push(key(edit rng)) }
+    made.records[at].pad_at_end = pad(padded, edit rng)
+  }
+
+  made
+}
+
 // Returns a few records that grow or shrink when they're repaired, and one that holds several of
 // them. It often has just enough room before a pin, and so none while it's half repaired.
 pub fn one_holder(seed: u64) -> Declarations {
@@ -112,18 +134,16 @@ fn keys(edit rng: random.Rng) -> Declarations {
   encoding = Encoding { mantissa: 2 + rng.below(2), step: 1 + rng.below(2) }
   var made = Declarations { encoding, records: [] }
   for at in 0..2 + rng.below(2) {
-    key = Field {
-      name: "key",
-      element: :scalar(:u8),
-      dimensions: [1 + rng.below(tiny.items)],
-      is_protected: true,
-      pin: if rng.below(8) == 0 { rng.below(tiny.gap) } else { none },
-    }
-
-    made.records.push(Record { name: "R{at}", fields: [key] })
+    made.records.push(Record { name: "R{at}", fields: [key(edit rng)] })
+    if rng.below(8) == 0 { made.records[at].fields[0].pin = rng.below(tiny.gap) }
   }
 
   made
+}
+
+fn key(edit rng: random.Rng) -> Field {
+  dimensions = List.filled(1, bounds.Length(1 + rng.below(tiny.items)))
+  Field { name: "key", element: :scalar(:u8), dimensions, is_protected: true }
 }
 
 // Returns a field that holds one of the records so far, or two of it.
@@ -133,8 +153,8 @@ fn held(name: Str, record_count: Size, edit rng: random.Rng) -> Field {
 }
 
 // Ends the last record with a pinned byte. If nothing in the file were pinned, that would leave
-// just enough room for the fields before it, both as declared and as repaired.
-fn pin_end(edit made: Declarations) {
+// just enough room for the fields before it, both as declared and as repaired under the cap.
+fn pin_end(edit made: Declarations, cap: bounds.Alignment = bounds.address_space) {
   last = made.records.size - 1
   made.records[last].fields.push(Field { name: "end", element: :scalar(:u8) })
   var loose = copy made
@@ -145,7 +165,7 @@ fn pin_end(edit made: Declarations) {
   end = made.records[last].fields.size - 1
   made.records[last].fields[end].pin = max(
     plan.as_declared(made)[last].places[end].offset,
-    plan.repaired(loose, plan.as_declared(loose)).layouts[last].places[end].offset,
+    plan.repaired(loose, plan.as_declared(loose), cap).layouts[last].places[end].offset,
   ) catch _ {
     panic("a sample is valid, and only a pin gets one refused")
   }
