@@ -104,6 +104,19 @@ test "a record after the last pin still gives way to a pin further out, or in an
   expect shapes_in(records + holder)[1] == (2016, 4)
 }
 
+// Frame loses its pad once it's repaired, and only its declared size would overrun `end`.
+test "no record gives way to a pin further out that the repair meets" {
+  records = `
+    bounds mantissa 8;
+    record Msg { id: u32 at 0; body: u8[2001] protected at 8; }
+    record Log { text: u8[64000] protected; }
+    record Frame ordered { tag: u32; msg: Msg; crc: u32 at 2020; log: Log; pad 1000; }
+    record Key { big: u8[2001] protected; }
+    `
+  wire = `record Wire ordered { key: Key; frame: Frame; end: u8 at 69028; }`
+  expect shapes_in(records + wire)[..4] == shapes_in(records)
+}
+
 test "the records in an ordered one give way to the end of the address space" {
   expect shapes_in(`
     bounds mantissa 8;

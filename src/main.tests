@@ -555,6 +555,109 @@ test "a file isn't refused because a record after every pin can't give way" with
   with_tool(() => { expect run_on("--emit", "{records}\n") == printed(expected) })
 }
 
+test "a record is reordered for a pin that's only overrun once another has given way"
+    with scenarios {
+  records = `
+    record Msg { id: u8 at 0; body: u8[2001] protected at 8; }
+    record Frame ordered { tag: u8; msg: Msg; crc: u8 at 2017; text: u8[301] protected; }
+    record Head { a: u8; key: u8[1000] protected; n: u64; b: u8; }
+    record Page ordered { head: Head; frame: Frame; end: u8 at 3343; }
+    `
+  expected = `
+    record Msg
+    declared: 2009 bytes aligned to 1
+    exposure: body can reach 7 bytes past the record
+    repaired: 2016 bytes aligned to 1 (+7)
+    offset  was  size  cost  inner  field      type      bounds   notes
+         0    0     1               id         u8                 pinned
+         1          7               (padding)
+         8    8  2001     7         body       u8[2001]  1..2016  pinned
+      2009          7               (padding)
+
+    record Frame
+    declared: 2319 bytes aligned to 1
+    exposure: text can reach 1 byte of crc, 1 byte past the record
+    repaired: 2320 bytes aligned to 2 (+1)
+    offset   was  size  cost  inner  field      type     bounds      notes
+         0     0     1               tag        u8
+         1     1  2016            0  msg        Msg
+      2017  2017     1               crc        u8                   pinned
+      2018  2018   301     1         text       u8[301]  2018..2320
+      2319           1               (padding)
+
+    record Head
+    declared: 1024 bytes aligned to 8
+    exposure: key can reach 1 byte of a
+    repaired: 1016 bytes aligned to 8 (-8)
+    offset   was  size  cost  inner  field      type      bounds  notes
+         0  1008     8               n          u64
+         8     1  1000     0         key        u8[1000]  exact
+      1008     0     1               a          u8
+      1009  1016     1               b          u8
+      1010           6               (padding)
+
+    record Page
+    declared: 3344 bytes aligned to 8
+    repaired: 3344 bytes aligned to 8 (+0)
+    offset   was  size  cost  inner  field      type   bounds  notes
+         0     0  1016            0  head       Head
+      1016  1024  2320            0  frame      Frame
+      3336           7               (padding)
+      3343  3343     1               end        u8             pinned
+    `
+  with_tool(() => { expect run_on("", records) == printed(expected) })
+}
+
+test "a record is reordered for such a pin under a cap too" with scenarios {
+  records = `
+    record Msg { id: u8 at 0; body: u8[2001] protected at 8; }
+    record Frame ordered { tag: u8; msg: Msg; crc: u8 at 2017; text: u8[301] protected; }
+    record Head { a: u8; key: u8[1000] protected; n: u64; b: u8; }
+    record Page ordered { head: Head; frame: Frame; end: u8 at 3343; }
+    `
+  expected = `
+    bounds mantissa 8;
+    record Msg {
+      id: u8 at 0;
+      body: u8[2001] protected at 8;
+      pad 7;
+    }
+    record Frame align 2 ordered {
+      tag: u8;
+      msg: Msg;
+      crc: u8 at 2017;
+      text: u8[301] protected;
+    }
+    record Head {
+      n: u64;
+      key: u8[1000] protected;
+      a: u8;
+      b: u8;
+    }
+    record Page ordered {
+      head: Head;
+      frame: Frame;
+      end: u8 at 3343;
+    }
+    `
+  with_tool(() => {
+    expect run_on("--emit --max-align 8", "{records}\n") == printed(expected)
+  })
+}
+
+test "such a pin is still refused if the record in its way is ordered" with scenarios {
+  records = `
+    record Msg { id: u8 at 0; body: u8[2001] protected at 8; }
+    record Frame ordered { tag: u8; msg: Msg; crc: u8 at 2017; text: u8[301] protected; }
+    record Head ordered { a: u8; key: u8[1000] protected; n: u64; b: u8; }
+    record Page ordered { head: Head; frame: Frame; end: u8 at 3343; }
+    `
+  with_tool(() => {
+    expect run_on("", records)
+      == no_repair("Page.end is pinned at 3343, but there's no room for it before 3344")
+  })
+}
+
 test "--check lists the exposures, and exits with 1 if there are any" with scenarios {
   with_tool(() => {
     expect run_command("--check packet") == printed(
