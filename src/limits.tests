@@ -224,3 +224,54 @@ test "a field after an ordered record's last pin changes nothing but that record
 
   expect tight_files > 400
 }
+
+// Adds an ordered record that holds each of the others, and then ends with a byte. That's pinned
+// where it falls if they have these layouts, or where it's declared if that's later.
+fn with_outer_pin(take file: Declarations, layouts: [Sketch]) -> Declarations {
+  fields = List.filled_by(layouts.size, at => Field { name: "f{at}", element: :record(at) })
+  var declared_end = 0, end = 0
+  for at, declared in audit.as_in_c(file) {
+    declared_end = declared_end.round_up(declared.align) + declared.size
+    end = end.round_up(layouts[at].align) + layouts[at].size
+  }
+
+  last = Field { name: "end", element: :scalar(:u8), pin: max(declared_end, end) }
+  file.records.push(Record { name: "Outer", fields: fields + [last], is_ordered: true })
+  file
+}
+
+test "a pin further out changes no record, if the repair meets it anyway" {
+  var tight_files = 0
+  for seed in 0..10_000 {
+    file = samples.tight_pins(u64(seed))
+    before = repair(file) catch _ { continue }
+    if is_tightened(file) { tight_files += 1 }
+    expect repair(with_outer_pin(file, before))[..before.size] == before
+  }
+
+  expect tight_files > 400
+}
+
+test "a record is made its smallest for a pin further out, whatever has to give way first" {
+  var rescues = 0
+  for seed in 0..20_000 {
+    var file = samples.tight_pins(u64(seed))
+    file.records.push(samples.wasteful(u64(seed)))
+    head = file.records.size - 1
+    var layouts = repair(file) catch _ { continue }
+    if layouts[head] == audit.as_in_c(file)[head] or not is_tightened(file) { continue }
+
+    // Of two that are equally small, this takes the one that's aligned further.
+    shapes = search.safe_shapes(file, layouts, head)
+    smallest = shapes.min_by(shape => (shape.size, -shape.align)) else panic("it has a repair")
+    roomy = with_outer_pin(file, layouts)
+    layouts[head] = smallest
+    cramped = with_outer_pin(file, layouts)
+    if cramped == roomy { continue }
+
+    rescues += 1
+    expect Sketch { ..repair(cramped)[head], places: [] } == smallest
+  }
+
+  expect rescues > 100
+}

@@ -116,6 +116,19 @@ pub fn one_holder(seed: u64) -> Declarations {
   made
 }
 
+// Returns a record whose repair may fit in its gaps, though it would be smaller in another order.
+pub fn wasteful(seed: u64) -> Record {
+  var rng = random.new(~seed)
+  fields: List<Field> = [
+    Field { name: "a", element: :scalar(:u8) },
+    key(edit rng),
+    Field { name: "n", element: :scalar(:u64) },
+    Field { name: "b", element: :scalar(:u8) },
+  ]
+
+  Record { name: "Wasteful", fields }
+}
+
 // Returns fields that end with an array which has no room to be padded. So they're likely to be
 // reordered, which wins back the gaps before the words.
 fn shrinking(edit rng: random.Rng) -> List<Field> {
