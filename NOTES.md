@@ -59,6 +59,8 @@
   and then their alignment is halved until it fits. None is aligned less than it was declared, and
   one with nothing to repair is left alone. If that fails too, the refusal names the furthest record
   that any attempt got to.
+- A record's pins are judged once all the records in it have layouts. A pin that's only overrun
+  after another record has given way gets the same steps, beginning with the reordering.
 - In an `ordered` record, the fields in the way of its pins are the last pinned one and those before
   it, or all of them if it outgrows the address space. In any other, they're the pinned ones. The
   records in those fields give way, at any depth. One in another field may still have to, for a pin

@@ -3,7 +3,7 @@
 // make up for it.
 import ./bounds { Alignment, address_bits, address_space }
 import ./layout { Layout, Misfit }
-import ./plan
+import ./plan { Refusal }
 import ./records { Declarations, Field, Record }
 import ./repair { Limit }
 
@@ -44,37 +44,13 @@ fn for_pins(records: [Record], take limits: List<Limit>) -> List<Limit> {
 }
 
 // An inner record's repair can push a field past a pin, where another repair wouldn't. So this
-// packs what refused records hold, and then halves its alignment until none is refused. It serves
-// them all in each round, so there are at most 49 rounds however many there are.
-//
-// If some record is always refused, it returns the limits that got furthest through the file, so
-// that the refusal doesn't name a record that could have been repaired.
-pub fn tightened(declarations: Declarations, declared: [Layout], start: [Limit]) -> List<Limit> {
-  var limits = copy start
-  var trial = try_limits(declarations, declared, limits)
-  var best = limits, furthest = trial.first_refused()
-  for power in reverse 0..=address_bits {
-    if furthest == declared.size { break }
-
-    var is_changed = false
-    for at, is_blamed in blamed(declarations.records, trial) {
-      if not is_blamed { continue }
-      is_too_aligned = trial.layouts[at].align > max(1 << power, declared[at].align)
-      if is_too_aligned or not limits[at].is_cramped {
-        limits[at] = Limit { most_align: min(limits[at].most_align, 1 << power), is_cramped: true }
-        is_changed = true
-      }
-    }
-
-    if not is_changed { continue }
-    trial = try_limits(declarations, declared, limits)
-    if trial.first_refused() > furthest {
-      best = limits
-      furthest = trial.first_refused()
-    }
-  }
-
-  best
+// returns tighter limits, under which no record is refused. If it finds none, it fails with the
+// refusal that's furthest through the file, so as not to name a record that could be repaired.
+pub fn tightened(declarations: Declarations, declared: [Layout], start: [Limit]) -> List<Limit>
+    fails Refusal {
+  trial = try_from(declarations, declared, start)
+  if trial.furthest is some(refusal) { fail refusal }
+  trial.limits
 }
 
 // Returns the layouts that `plan.repaired` would, or none if it would refuse the file. This leaves
@@ -89,45 +65,129 @@ pub fn repaired_layouts(
 }
 
 fn layouts_from(declarations: Declarations, declared: [Layout], start: [Limit]) -> List<Layout>? {
-  trial = try_limits(declarations, declared, tightened(declarations, declared, start))
-  if trial.first_refused() < declared.size { none } else { trial.layouts }
+  trial = try_from(declarations, declared, start)
+  if trial.furthest is none { trial.layouts } else { none }
 }
 
-// Each list has an item for each record. One that's refused is left as it was declared.
-data Trial { layouts: List<Layout> = [], misfits: List<Misfit?> = [] }
+// A file that's laid out under limits. A record that holds one with no layout has none either, but
+// isn't refused, since it can't be told yet whether it will fit. Each list has an item for each
+// record.
+type Trial {
+  declarations: read Declarations,
+  declared: [Layout],
+  holders: List<List<Size>>,
+  limits: List<Limit>,
+  has_layout: List<Bool>,
+  layouts: List<Layout>,  // This is out of date for a record that has no layout.
 
-fn Trial.first_refused(self) -> Size {
-  @misfits.find_where(misfit => misfit is not none) else @misfits.size
+  // The lowest ceiling that each record and all those in it were given since it was last laid out.
+  ceilings: List<Alignment?>,
+
+  // Why each record that's refused now is refused.
+  misfits: Map<Size, Misfit> = Map(),
+
+  // The first refusal in whichever attempt got furthest, or none if no record is refused now.
+  furthest: Refusal? = none,
 }
 
-fn try_limits(declarations: Declarations, declared: [Layout], limits: [Limit]) -> Trial {
-  var trial = Trial {}
-  for at, limit in limits {
-    repaired = plan.next_job(declarations, declared, trial.layouts, limit).repair() catch misfit {
-      trial.misfits.push(misfit)
-      trial.layouts.push(declared[at])
-      continue
-    }
-
-    trial.misfits.push(none)
-    trial.layouts.push(repaired)
+// Lays the file out, and tightens the limits until no record is refused or that changes nothing.
+fn try_from(declarations: Declarations, declared: [Layout], start: [Limit]) -> Trial {
+  var trial = Trial {
+    declarations,
+    declared,
+    holders: holders_of(declarations.records),
+    limits: start,
+    has_layout: List.filled(declared.size, false),
+    layouts: declared,
+    ceilings: List.filled(declared.size, none),
   }
 
+  for at in 0..declared.size { trial.lay_out(at) }
+  trial.note_furthest()
+  while trial.make_room() {}
   trial
 }
 
-// Returns whether each record may be in the way of a refused one's pins, however deep inside it.
-fn blamed(records: [Record], trial: Trial) -> List<Bool> {
-  var is_blamed = List.filled(records.size, false)
-  for at, record in reverse records {
-    if is_blamed[at] {
-      for inner in held_by(record.fields) { is_blamed[inner] = true }
-    } else if trial.misfits[at] is some(misfit) {
-      for inner in in_the_way(record, misfit) { is_blamed[inner] = true }
+// Packs what's in the way of each record that's refused now, and then halves its alignment until
+// that record fits. It serves them all in each round, so there are at most 49 however many there
+// are. One that's refused meanwhile waits for the next call, since packing may be enough for it.
+// Returns whether any limit changed.
+fn Trial.make_room(edit self) -> Bool {
+  var served = @misfits.map((at, misfit) => (at, in_the_way(@declarations.records[at], misfit)))
+  var is_changed = false
+  for power in reverse 0..=address_bits {
+    served.retain(((at, _)) => @misfits.has(at))
+    if served.is_empty() { break }
+
+    changed = @give_way(served.flat_map(((_, inner)) => copy inner), 1 << power)
+    if changed.is_empty() { continue }
+    @lay_out_again(changed)
+    @note_furthest()
+    is_changed = true
+  }
+
+  is_changed
+}
+
+// Has these records, and all that are inside them, packed and aligned to no more than `ceiling`.
+// Returns those whose limits changed.
+fn Trial.give_way(edit self, take records: List<Size>, ceiling: Alignment) -> List<Size> {
+  var changed = List<Size>()
+  while records.pop() is some(at) {
+    if @ceilings[at] is some(lowest) and lowest <= ceiling { continue }
+    @ceilings[at] = ceiling
+    records.append(held_by(@declarations.records[at].fields))
+
+    limit = Limit { most_align: min(@limits[at].most_align, ceiling), is_cramped: true }
+    is_too_aligned = @layouts[at].align > max(ceiling, @declared[at].align)
+    if limit != @limits[at] and (is_too_aligned or not @limits[at].is_cramped) {
+      @limits[at] = limit
+      changed.push(at)
     }
   }
 
-  is_blamed
+  changed
+}
+
+// Lays out these records again, and their holders, in the order of the file. It stops at one that
+// still has no layout, so a deep nest of tight pins takes linear time.
+fn Trial.lay_out_again(edit self, take changed: List<Size>) {
+  var stale = Heap.of(changed, (a, b) => a < b)
+  while stale.pop((a, b) => a < b) is some(at) {
+    if stale.peek() == at { continue }
+    had_layout = @has_layout[at]
+    @lay_out(at)
+    if not had_layout and not @has_layout[at] { continue }
+    for holder in @holders[at] { stale.push(holder, (a, b) => a < b) }
+  }
+}
+
+fn Trial.lay_out(edit self, at: Size) {
+  @has_layout[at] = false
+  @ceilings[at] = none
+  _ = @misfits.swap_remove(at)
+  for field in @declarations.records[at].fields {
+    if field.element is :record(held) and not @has_layout[held] { return }
+  }
+
+  inner = @layouts[..at]
+  repaired = plan.next_job(@declarations, @declared, inner, @limits[at]).repair() catch misfit {
+    @misfits[at] = misfit
+    return
+  }
+
+  @layouts[at] = repaired
+  @has_layout[at] = true
+}
+
+fn Trial.note_furthest(edit self) {
+  first = @misfits.entry_list().min_by(entry => entry.key) else {
+    @furthest = none
+    return
+  }
+
+  if @furthest is some(known) and known.record >= first.key { return }
+  @furthest = Refusal { record: first.key, misfit: first.value }
 }
 
 // Returns the records that a refused one holds in the way of its pins. A field that's after all of
@@ -145,4 +205,14 @@ fn in_the_way(record: Record, misfit: Misfit) -> List<Size> {
 
 fn held_by(fields: [Field]) -> List<Size> {
   fields.filter_map(field => if field.element is :record(inner) { inner } else { none })
+}
+
+// Returns the records that hold each record.
+fn holders_of(records: [Record]) -> List<List<Size>> {
+  var holders = List.filled(records.size, List<Size>())
+  for at, record in records {
+    for inner in held_by(record.fields) { holders[inner].push(at) }
+  }
+
+  holders
 }

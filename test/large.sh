@@ -109,6 +109,17 @@ awk 'BEGIN {
 report_and_emit 100000 "many records with tight pins"
 report_and_emit 100000 "a capped file with tight pins" 2
 
+# Each of these pins is only overrun once the Page inside has been repaired.
+awk 'BEGIN {
+  print "bounds mantissa 8; record Page0 { key: u8[2001] protected; rest: u8[7]; }"
+  for (i = 1; i < 50000; i++) {
+    printf "record Head%d { a: u8; key: u8[1000] protected; n: u64; b: u8; }\n", i
+    printf "record Page%d ordered { head: Head%d; inner: Page%d; ", i, i, i - 1
+    printf "end: u8 at %d; text: u8[295] protected; }\n", 1712 + 1320 * i
+  }
+}' > in
+report_and_emit 99999 "a nest of tight pins"
+
 # Checks that the file named `in` is refused, with a message that ends as given.
 expect_refusal() {
   code=0
