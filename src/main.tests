@@ -658,6 +658,77 @@ test "such a pin is still refused if the record in its way is ordered" with scen
   })
 }
 
+test "the cap doesn't align records further for others that aren't tied to them" with scenarios {
+  records = `
+    record Key ordered { a: u8; big: u8[2001] protected; b: u8; pad 21; }
+    record Tight ordered { tag: u8; key: Key; end: u8 at 2025; log: u8[4000] protected; rest: u8[16]; }
+    record Ring ordered { a: u8; key: Key protected; b: u8[5]; }
+    record Seal ordered { a: u8; big: u8[2001] protected; b: u8; pad 21; }
+    record Box ordered { tag: u8; seal: Seal; end: u8 at 2025; }
+    `
+  expected = `
+    record Key
+    declared: 2024 bytes aligned to 1
+    exposure: big can reach 6 bytes before the record, 1 byte of a, 1 byte of b
+    repaired: 2020 bytes aligned to 4 (-4)
+    offset   was  size  cost  inner  field      type      bounds   notes
+         0     0     1               a          u8
+         1           7               (padding)
+         8     1  2001     0         big        u8[2001]  4..2016
+      2009           7               (padding)
+      2016  2002     1               b          u8
+      2017           3               (padding)
+
+    record Tight
+    declared: 6042 bytes aligned to 1
+    exposure: log can reach 14 bytes of key, 1 byte of end, 15 bytes of rest
+    repaired: 6068 bytes aligned to 4 (+26)
+    offset   was  size  cost  inner  field      type      bounds      notes
+         0     0     1               tag        u8
+         1           3               (padding)
+         4     1  2020            2  key        Key
+      2024           1               (padding)
+      2025  2025     1               end        u8                    pinned
+      2026          14               (padding)
+      2040  2026  4000    24         log        u8[4000]  2028..6052
+      6040          12               (padding)
+      6052  6026    16               rest       u8[16]
+
+    record Ring
+    declared: 2030 bytes aligned to 1
+    exposure: key can reach 6 bytes before the record, 1 byte of a, 5 bytes of b, 2 bytes past the record
+    repaired: 2040 bytes aligned to 4 (+10)
+    offset   was  size  cost  inner  field      type   bounds   notes
+         0     0     1               a          u8
+         1           7               (padding)
+         8     1  2020     8      2  key        Key    4..2032
+      2028           4               (padding)
+      2032  2025     5               b          u8[5]
+      2037           3               (padding)
+
+    record Seal
+    declared: 2024 bytes aligned to 1
+    exposure: big can reach 6 bytes before the record, 1 byte of a, 1 byte of b
+    repaired: 2017 bytes aligned to 1 (-7)
+    offset   was  size  cost  inner  field      type      bounds   notes
+         0     0     1               a          u8
+         1           7               (padding)
+         8     1  2001     0         big        u8[2001]  1..2016
+      2009           7               (padding)
+      2016  2002     1               b          u8
+
+    record Box
+    declared: 2026 bytes aligned to 1
+    repaired: 2026 bytes aligned to 1 (+0)
+    offset   was  size  cost  inner  field      type  bounds  notes
+         0     0     1               tag        u8
+         1     1  2017            0  seal       Seal
+      2018           7               (padding)
+      2025  2025     1               end        u8            pinned
+    `
+  with_tool(() => { expect run_on("--max-align 4", records) == printed(expected) })
+}
+
 test "--check lists the exposures, and exits with 1 if there are any" with scenarios {
   with_tool(() => {
     expect run_command("--check packet") == printed(
