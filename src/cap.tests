@@ -1,5 +1,6 @@
 // Tests the cap on alignment. Its model is what a user did before there was one: add a holder that
 // pins each record at the cap, and delete it from the result.
+import random
 import ./audit
 import ./bounds { Alignment }
 import ./parser
@@ -41,6 +42,34 @@ fn repair_pinned(take file: Declarations, is_pinned: [Bool], pin: Alignment) -> 
 }
 
 fn modeled(file: Declarations, cap: Alignment) -> Repairs? {
+  var whole = Repairs { layouts: [], costs: [] }
+  for at in 0..file.records.size {
+    group = tied_to(file, at)
+    repairs = try modeled_group(samples.only(file, group), cap)
+    position = group.count(other => other < at)
+    whole.layouts.push(repairs.layouts[position])
+    whole.costs.push(repairs.costs[position])
+  }
+
+  whole
+}
+
+// Returns the record and those that are tied to it, in the order of the file.
+fn tied_to(file: Declarations, record: Size) -> List<Size> {
+  var tied = Set.of([record])
+  for _ in file.records {
+    for at, holder in file.records {
+      for field in holder.fields {
+        :record(inner) = field.element else continue
+        if tied.has(at) or tied.has(inner) { tied.extend([at, inner]) }
+      }
+    }
+  }
+
+  tied.keys().sorted()
+}
+
+fn modeled_group(file: Declarations, cap: Alignment) -> Repairs? {
   if repair(file) is some(free)
       and repair_pinned(file, free.layouts.map(one => one.align > cap), cap) is some(pinned)
       and pinned.layouts.all(one => one.align <= cap) {
@@ -54,6 +83,7 @@ test "records above the cap get the layouts and the costs that they would if the
   cap = each(1, 2, 4, 8, 16)
   var changed = 0
   for seed in 0..4000 {
+    expect repair(with_ring(seed), cap) == modeled(with_ring(seed), cap)
     file = drawn(seed)
     capped = repair(file, cap)
     expect capped == modeled(file, cap)
@@ -61,6 +91,64 @@ test "records above the cap get the layouts and the costs that they would if the
   }
 
   expect changed > 100
+}
+
+// Returns a file like that of Ring, below. In a few, Ring only rises above a cap once Tight is
+// capped.
+fn with_ring(seed: Int) -> Declarations {
+  var rng = random.new(u64(seed))
+  (big, pad) = (1 + rng.below(70), 1 + rng.below(30))
+  parser.parse("""
+    bounds mantissa {2 + rng.below(4)};
+    record Key ordered \{ a: u8; big: u8[{big}] protected; b: u8; pad {pad}; }
+    record Tight ordered \{
+      tag: u8; key: Key; end: u8 at {big + pad + 3}; log: u8[{1 + rng.below(200)}] protected;
+    }
+    record Ring ordered \{ a: u8; key: Key protected; b: u8[{1 + rng.below(8)}]; }
+    """)
+}
+
+// Deals out the files' records in turn, and returns the one file and where each part's are in it.
+fn shuffled(parts: [Declarations]) -> (Declarations, List<List<Size>>) {
+  var whole = Declarations { encoding: parts[0].encoding, records: [] }
+  var positions = List.filled(parts.size, List<Size>())
+  for turn in 0..(parts.map(part => part.records.size).max() else 0) {
+    for at, part in parts {
+      var record = copy part.records.get(turn) else continue
+      for edit field in record.fields {
+        if field.element is :record(inner) { field.element = :record(positions[at][inner]) }
+      }
+
+      positions[at].push(whole.records.size)
+      whole.records.push(record)
+    }
+  }
+
+  (whole, positions)
+}
+
+test "records get the layouts and costs that they would without those that aren't tied to them" {
+  cap = each(1, 2, 4, 8, bounds.address_space)
+  files = List.filled_by(8000, seed => {
+    match seed % 3 {
+      0 => samples.tight_pins(u64(seed))
+      1 => with_ring(seed)
+      else => drawn(seed / 3)
+    }
+  })
+
+  repaired = files.filter(file => repair(file, cap) is not none)
+  expect repaired.size > 1000
+  for _, parts in repaired.group_by(file => (file.encoding.mantissa, file.encoding.step)) {
+    (whole, positions) = shuffled(parts)
+    together = repair(whole, cap) else panic("each part has a repair")
+    for at, part in parts {
+      expect repair(part, cap) == Repairs {
+        layouts: positions[at].map(record => copy together.layouts[record]),
+        costs: positions[at].map(record => copy together.costs[record]),
+      }
+    }
+  }
 }
 
 test "a capped repair is safe and within the cap, and aligns none of the drawn records further" {

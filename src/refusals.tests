@@ -42,13 +42,7 @@ pub fn expected(
 // if the record is refused on its own too.
 fn holds_on(file: Declarations, refused: Size, cap: Alignment = address_space) -> List<Hold>? {
   kept = inside(file, refused)
-  var alone = Declarations { ..file, records: kept.map(at => copy file.records[at]) }
-  for edit record in alone.records {
-    for edit field in record.fields {
-      if field.element is :record(inner) { field.element = :record(kept.count(at => at < inner)) }
-    }
-  }
-
+  alone = samples.only(file, kept)
   repairs = plan.repaired(alone, plan.as_declared(alone), cap) catch _ { return none }
   var holds = List<Hold>()
   for holder, record in file.records {

@@ -210,6 +210,18 @@ fn pin_last_field(edit made: Declarations, scale: Scale, edit rng: random.Rng) {
     placed.offset + placed.member.align * rng.below(2) * rng.below(scale.gap)
 }
 
+// Returns a file of just these records, which have to be in order and include all that they hold.
+pub fn only(file: Declarations, kept: [Size]) -> Declarations {
+  var alone = Declarations { ..file, records: kept.map(at => copy file.records[at]) }
+  for edit record in alone.records {
+    for edit field in record.fields {
+      if field.element is :record(inner) { field.element = :record(kept.count(at => at < inner)) }
+    }
+  }
+
+  alone
+}
+
 // Writes the declarations out as a user would.
 pub fn source(file: Declarations) -> Text {
   var text = "bounds mantissa {file.encoding.mantissa} step {file.encoding.step};\n"
