@@ -1,16 +1,9 @@
 # Notes
 
 ## Open questions
-- Two rules of `--max-align` can clash. Without the cap, Key below gives way to `end`, and is
-  aligned to 1. When Tight is pinned at 4, Key fits as it is, aligned to 4. So under a cap of 4,
-  either Tight doesn't get its pinned layout, or Key is aligned further than without the cap. For
-  now Tight gets its pinned layout. Both are safe and within the cap. Is that the one you want?
-
-      bounds mantissa 8;
-      record Key ordered { a: u8; big: u8[2001] protected; b: u8; pad 21; }
-      record Tight ordered {
-        tag: u8; key: Key; end: u8 at 2025; log: u8[4000] protected; rest: u8[16];
-      }
+- An `ordered` record's last pinned field counts as in the way of its pins, as it always has, though
+  nothing comes after it to be pushed. So with `log: Log at 2048` after an overrun pin, Log gives way
+  too, and may grow for nothing. Should it be left alone, like a field that comes after it?
 
 ## Rules that always hold
 1. A pointer to a protected field reaches all of that field.
@@ -30,6 +23,8 @@
 11. No layout that I'm given under `--max-align N` is aligned to more than N.
 12. A record of up to ten fields grows no more than it has to, given the layouts of those in it, and
     within the alignment that a cap or another record's pin leaves it.
+13. Records that aren't tied to mine never change its layout or costs. Two records are tied if one
+    holds the other, or if both are tied to a third.
 
 ## Other rules
 - Addresses have 48 bits, and README.md gives the bounds encoding.
@@ -72,7 +67,10 @@
   declared, and then its costs are all 0.
 - Under `--max-align N`, the file is repaired as if another record pinned at N each record whose
   repair without the cap is aligned to more. So a cap that the repair already meets changes nothing,
-  not even a cost. If that gives no repair within the cap, it's as if every record were pinned at N.
+  not even a cost. If a group of tied records has no repair without the cap, or none within it that
+  way, it's as if each of that group were pinned at N.
+- A capped record gets its pinned layout, even if a record that's tied to it is then aligned further
+  than without the cap. That one stays within the cap.
 - The cap takes away no alignment that a record has as declared, by its `align` or a field's type.
   If that's more than N, the file is refused with exit code 1, even if it exposes nothing. The
   message names the first such record, ahead of any other that has no repair.

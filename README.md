@@ -239,8 +239,10 @@ address:
 - That valid declarations are accepted, and that a repair is found. Refusals are compared with a
   search of small files. With nested records a repair can be missed, as above.
 - That a record above the cap gets the layout and costs that it would if it were pinned there, and
-  that a cap which is already met changes nothing. Also that the cap aligns no record further, which
-  isn't always so: NOTES.md's open question and REVIEWS.md each give a rare file where it does.
+  that a cap which is already met changes nothing. Rarely, a record that's tied to a capped one is
+  aligned further than without the cap, though never above it.
+- That a record's layout and costs don't depend on those that aren't tied to it, by holding or being
+  held at any remove. Drawn files are repaired alone, and then shuffled together.
 - That a refusal names an outside pin whenever it should, which pin and record it picks, and that
   the refused record is then repaired on its own.
 - That a record of up to ten fields grows no more than it has to, with any pins or cap, given the

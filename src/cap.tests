@@ -210,7 +210,6 @@ test "a record that's below the cap isn't aligned further, even if another recor
 
 const tight_log = "record Tight ordered \{ {tight_fields} log: u8[4000] protected; rest: u8[16]; }"
 
-// This is the open question in NOTES.md.
 test "a capped record gets its pinned layout, even if one inside it then needn't give way" {
   expect aligns_in(key + tight_log, 16) == [1, 16]
   expect aligns_in(key + tight_log, 4) == [4, 4]

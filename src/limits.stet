@@ -9,22 +9,27 @@ import ./repair { Limit }
 
 // Returns the limits that a repair starts from. Where it can, it applies the cap only to the
 // records that come out above it, since a limit can change the layout or the costs of one that's
-// below it.
+// below it. Where that fails, it applies it to all of the records that are tied to the failure.
 pub fn for_cap(declarations: Declarations, declared: [Layout], cap: Alignment) -> List<Limit> {
   records = declarations.records[..]
   uncapped = for_pins(records, List.filled(records.size, Limit {}))
   if cap == address_space { return uncapped }
 
   capped = Limit { most_align: cap }
-  if layouts_from(declarations, declared, uncapped) is some(free) {
-    limits = for_pins(records, free.map(one => if one.align > cap { capped } else { Limit {} }))
-    if layouts_from(declarations, declared, limits) is some(layouts)
-        and layouts.all(laid_out => laid_out.align <= cap) {
-      return limits
+  free = try_from(declarations, declared, uncapped)
+  var limits =
+    for_pins(records, free.layouts.map(one => if one.align > cap { capped } else { Limit {} }))
+  pinned = try_from(declarations, declared, limits)
+
+  var failed = List<Size>()
+  for at, laid_out in pinned.layouts {
+    if not free.has_layout[at] or not pinned.has_layout[at] or laid_out.align > cap {
+      failed.push(at)
     }
   }
 
-  for_pins(records, List.filled(records.size, capped))
+  for at in free.tied_to(failed) { limits[at].most_align = min(limits[at].most_align, cap) }
+  limits
 }
 
 // Lowers each record's limit to the most that it can be aligned to. A record that's pinned at 12 in
@@ -61,11 +66,7 @@ pub fn repaired_layouts(
   cap: Alignment,
 ) -> List<Layout>? {
   if declared.any(laid_out => laid_out.align > cap) { return none }
-  layouts_from(declarations, declared, for_cap(declarations, declared, cap))
-}
-
-fn layouts_from(declarations: Declarations, declared: [Layout], start: [Limit]) -> List<Layout>? {
-  trial = try_from(declarations, declared, start)
+  trial = try_from(declarations, declared, for_cap(declarations, declared, cap))
   if trial.furthest is none { trial.layouts } else { none }
 }
 
@@ -188,6 +189,19 @@ fn Trial.note_furthest(edit self) {
 
   if @furthest is some(known) and known.record >= first.key { return }
   @furthest = Refusal { record: first.key, misfit: first.value }
+}
+
+// Returns these records, and all that hold or are held by them, however indirectly.
+fn Trial.tied_to(self, take records: List<Size>) -> Set<Size> {
+  var tied = Set<Size>()
+  while records.pop() is some(at) {
+    if tied.has(at) { continue }
+    tied.add(at)
+    records.extend(@holders[at])
+    records.append(held_by(@declarations.records[at].fields))
+  }
+
+  tied
 }
 
 // Returns the records that a refused one holds in the way of its pins. A field that's after all of
