@@ -19,16 +19,8 @@ pub fn for_cap(declarations: Declarations, declared: [Layout], cap: Alignment) -
   free = try_from(declarations, declared, uncapped)
   var limits =
     for_pins(records, free.layouts.map(one => if one.align > cap { capped } else { Limit {} }))
-  pinned = try_from(declarations, declared, limits)
-
-  var failed = List<Size>()
-  for at, laid_out in pinned.layouts {
-    if not free.has_layout[at] or not pinned.has_layout[at] or laid_out.align > cap {
-      failed.push(at)
-    }
-  }
-
-  for at in free.tied_to(failed) { limits[at].most_align = min(limits[at].most_align, cap) }
+  free.cap_failed_groups(edit limits, cap, allowed: address_space)
+  try_from(declarations, declared, limits).cap_failed_groups(edit limits, cap, allowed: cap)
   limits
 }
 
@@ -92,7 +84,7 @@ type Trial {
 }
 
 // Lays the file out, and tightens the limits until no record is refused or that changes nothing.
-fn try_from(declarations: Declarations, declared: [Layout], start: [Limit]) -> Trial {
+fn try_from(declarations: Declarations, declared: [Layout], take start: List<Limit>) -> Trial {
   var trial = Trial {
     declarations,
     declared,
@@ -191,17 +183,21 @@ fn Trial.note_furthest(edit self) {
   @furthest = Refusal { record: first.key, misfit: first.value }
 }
 
-// Returns these records, and all that hold or are held by them, however indirectly.
-fn Trial.tied_to(self, take records: List<Size>) -> Set<Size> {
-  var tied = Set<Size>()
-  while records.pop() is some(at) {
-    if tied.has(at) { continue }
-    tied.add(at)
-    records.extend(@holders[at])
-    records.append(held_by(@declarations.records[at].fields))
+// Applies the cap to each record that has no layout or is aligned to more than `allowed`, and to
+// all that hold or are held by those, however indirectly.
+fn Trial.cap_failed_groups(self, edit limits: [Limit], cap: Alignment, allowed: Alignment) {
+  var failed = List<Size>(), is_capped = List.filled(limits.size, false)
+  for at, laid_out in @layouts {
+    if not @has_layout[at] or laid_out.align > allowed { failed.push(at) }
   }
 
-  tied
+  while failed.pop() is some(at) {
+    if is_capped[at] { continue }
+    is_capped[at] = true
+    limits[at].most_align = min(limits[at].most_align, cap)
+    failed.extend(@holders[at])
+    failed.append(held_by(@declarations.records[at].fields))
+  }
 }
 
 // Returns the records that a refused one holds in the way of its pins. A field that's after all of
