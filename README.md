@@ -250,18 +250,29 @@ address:
   for one that holds it.
 
 ## Speed
-A million fields in 100,000 records take about two seconds, or three with pins. Within one record
-that has pins, is `ordered` or is pinned off its granule, the record is laid out again for each
-field that may have a cost, so the time grows with the square of their number: about six seconds for
-5,000 among 500 pins, or for 20,000 that are `ordered`. `--emit` does the same repair,
-and takes about as long as the report.
+These are seconds for files of a million fields, where all but the pinned ones are large, protected
+arrays. Each pin is at a drawn position, with no room to spare. `--emit` takes about as long.
 
-If a pin is in the way of an inner record's repair, the file is laid out again, up to about 50
-times. Files of a million fields that were refused after some 40 of those tries took 12 to 23
-seconds. If a record outside the refused one pins a record, the refused one is also laid out on its
-own, which can take as long again.
+| Fields in each record | No pin | `--max-align 16` | One pin in each | Both |
+|-|-:|-:|-:|-:|
+| 6 | 1.2 | 2.2 | 3.5 | 4 |
+| 10 | 1.2 | 5 | 11 | 14 |
+| 100 | 1.2 | 6 | 12 | 16 |
 
-With `--max-align`, the file is laid out without the cap first, to find the records above it. A
-million fields then take up to about twice as long, and a refusal can take a few times as long. A
-capped record is like one that's pinned off its granule, so its time grows with the square of its
-exposed fields: about seven seconds for 10,000 in one record.
+So **a cap can take five times as long**, and more for wider records. Ten fields are the most whose
+orders are searched. 10,000 such records with pins or a cap take up to about three seconds, or six
+for the hardest that a search for slow ones found.
+
+A record that has pins, is `ordered`, is capped or is pinned off its granule is laid out again for
+each field that may have a cost, so its time grows with the square of their number. In one record,
+5,000 among 500 pins take about five seconds, or 13 among 5,000 pins. 20,000 that are `ordered` take
+four, and so do 10,000 under a cap.
+
+If a pin is in the way of an inner record's repair, the records in its way and their holders are
+laid out again, up to about 50 times. A file of a million fields that was refused after some 40 of
+those tries took 12 seconds, or 15 with a cap. If a record outside the refused one pins a record,
+the refused one is also laid out on its own, which can take as long again.
+
+A pin that's only overrun once another has been met starts those tries afresh. A nest of 50,000 such
+pins takes under a second. But a record that holds one from every level is laid out again for each
+level, which takes two seconds for 10,000 levels, or four with a cap, and grows with their square.

@@ -67,6 +67,17 @@ report_and_emit 1 "a wide record with pins"
 wide_record 2000 0 > in
 report_and_emit 1 "a capped wide record" 16
 
+awk 'BEGIN {
+  print "bounds mantissa 8;"
+  for (i = 0; i < 166667; i++) {
+    printf "record R%d {", i
+    for (j = 0; j < 6; j++) printf " f%d: u8[%d] protected;", j, 5000 + (i * 6 + j) * 7919 % 85000
+    print " }"
+  }
+}' > in
+"$PROGRAM" --max-align 16 in > out
+audit 166667 "a million capped fields"
+
 # Once they're padded, these fields no longer fit before their pins, so every record is searched.
 awk 'BEGIN {
   print "bounds mantissa 8;"
