@@ -2,8 +2,13 @@
 
 ## Open questions
 - An `ordered` record's last pinned field counts as in the way of its pins, as it always has, though
-  nothing comes after it to be pushed. So with `log: Log at 2048` after an overrun pin, Log gives way
-  too, and may grow for nothing. Should it be left alone, like a field that comes after it?
+  there's no pin after it to push. So Log below gives way along with Msg, and grows by 504 bytes,
+  where it wouldn't without `at 2048`. Should it be left alone too?
+
+      bounds mantissa 8;
+      record Msg { id: u32 at 0; body: u8[2001] protected at 8; }
+      record Log { text: u8[64000] protected; }
+      record Frame ordered { tag: u32; msg: Msg; crc: u32 at 2020; log: Log at 2048; }
 
 ## Rules that always hold
 1. A pointer to a protected field reaches all of that field.
@@ -67,8 +72,8 @@
   declared, and then its costs are all 0.
 - Under `--max-align N`, the file is repaired as if another record pinned at N each record whose
   repair without the cap is aligned to more. So a cap that the repair already meets changes nothing,
-  not even a cost. If a group of tied records has no repair without the cap, or none within it that
-  way, it's as if each of that group were pinned at N.
+  not even a cost. If a group of tied records has no repair without the cap, or gets none within it
+  that way, it's as if each record in that group were pinned at N.
 - A capped record gets its pinned layout, even if a record that's tied to it is then aligned further
   than without the cap. That one stays within the cap.
 - The cap takes away no alignment that a record has as declared, by its `align` or a field's type.

@@ -1,4 +1,6 @@
 # Reviews
+These describe the program as it was then. Their four bugs, and the gap about a seventh field, have
+since been dealt with. README.md has today's limits and times.
 
 ## 2027-01-09, a second look after `--max-align`
 Two bugs, both in how inner records give way to a pin, and neither needs the cap. No unsafe layout,
