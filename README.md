@@ -238,9 +238,9 @@ address:
   has no layout while it's half repaired.
 - That valid declarations are accepted, and that a repair is found. Refusals are compared with a
   search of small files. With nested records a repair can be missed, as above.
-- Which records give way to a pin: that one after an `ordered` record's last pin doesn't, that a pin
-  further out changes nothing if the finished records meet it, and that one which is only overrun
-  after another record has given way still has the records in its way reordered.
+- Which records give way to a pin: that one after an `ordered` record's last pin doesn't, that a
+  holder's pins are only judged once the records in it have layouts, and that a pin which is only
+  overrun after another record has given way still has the records in its way reordered.
 - That a record above the cap gets the layout and costs that it would if it were pinned there, and
   that a cap which is already met changes nothing. Rarely, a record that's tied to a capped one is
   aligned further than without the cap, though never above it.
