@@ -150,6 +150,17 @@ pin, and do one of these:
 
 A wide record that's capped, or pinned in another, may not be the smallest possible either.
 
+## A record in the last pinned field gives way too
+When a repair would overrun a pin, the records in that pin's way give way: they're reordered and
+aligned less until it fits. In an `ordered` record, that goes for the last pinned field too, though
+there's no pin after it to push. So Log, below, gives way along with Msg and grows by 504 bytes.
+Without `at 2048`, it wouldn't grow.
+
+    bounds mantissa 8;
+    record Msg { id: u32 at 0; body: u8[2001] protected at 8; }
+    record Log { text: u8[64000] protected; }
+    record Frame ordered { tag: u32; msg: Msg; crc: u32 at 2020; log: Log at 2048; }
+
 ## When it finds no repair
 A record that's alone in its file is refused only if no safe layout keeps its pins, any `ordered`
 and any cap, unless it's near 2^48 bytes. One that another record pins can only be aligned as far as
