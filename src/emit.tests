@@ -93,6 +93,16 @@ test "unchanged records are copied, and new lines end as the first does" with sc
   })
 }
 
+test "a rewritten record's comments end at a lone CR" with scenarios {
+  start = "\u{feff}bounds mantissa 8;\r"
+  with_tool(
+    () => expect_emitted(
+      "{start}record A \{ # old\r  big: u8[1001] protected; # data\r  n: u8;\r}\r",
+      "{start}record A align 4 \{ # old\r  big: u8[1001] protected; # data\r  pad 3;\r  n: u8;\r}\r",
+    )
+  )
+}
+
 test "stale pads are replaced, and their comments are kept" with scenarios {
   input = `
     bounds mantissa 8;
@@ -210,8 +220,9 @@ test "refusals and bad input get the report's messages and exit codes" with scen
 }
 
 test "--emit can't be used with --check" with scenarios {
+  input = each("bounds mantissa 8;", "bounds mantissa 8;\nrecord A \{ x: u8; }\n")
   with_tool(() => {
-    outcome = run_command(each("--emit --check", "--check --emit"), input: "bounds mantissa 8;")
+    outcome = run_command(each("--emit --check", "--check --emit"), input)
     expect outcome.exit_code == 2 and outcome.stdout == ""
     expect outcome.stderr.contains("--check and --emit can't be used together")
   })

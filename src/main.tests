@@ -72,6 +72,26 @@ test "shows strides, pins, exact bounds and the costs of inner records" with sce
   with_tool(() => { expect run_on("", records) == printed(expected) })
 }
 
+test "an encoding's step makes the granules coarser" with scenarios {
+  input = `
+    bounds mantissa 8 step 4;
+    record Tile { id: u8; cells: u8[3][100] protected; crc: u32; }
+    `
+  expected = `
+    record Tile
+    declared: 308 bytes aligned to 4
+    exposure: cells can reach 12 bytes before the record, 1 byte of id, 4 bytes of crc, 8 bytes past the record
+    repaired: 320 bytes aligned to 16 (+12)
+    offset  was  size  cost  inner  field      type        bounds  notes
+         0    1   300    12         cells      u8[3][100]  0..304
+       300          4               (padding)
+       304  304     4               crc        u32
+       308    0     1               id         u8
+       309         11               (padding)
+    `
+  with_tool(() => { expect run_command("", input) == printed(expected) })
+}
+
 test "growth is shown under the field that grew, and not the one that shrank" with scenarios {
   records = `
     record Grows { big: u8[3000] protected; }
@@ -402,6 +422,18 @@ test "a file with no repair within the cap is refused" with scenarios {
   })
 }
 
+test "the last --max-align counts" with scenarios {
+  records = `
+    record Tag { t: u32; }
+    record Word { bits: u64; }
+    record Line align 64 { w: Word; }
+    `
+  with_tool(() => {
+    expect run_on("--max-align 64 --max-align 4", records)
+      == no_repair("Word is aligned to 8 as it's declared, but --max-align is 4")
+  })
+}
+
 test "--max-align takes only a power of two up to 2^48, and not with --check" with scenarios {
   arguments = each(
     "--max-align 12",
@@ -481,6 +513,33 @@ test "a record of ten fields with pins grows by no more than it has to" with sce
   with_tool(() => { expect run_command("", input) == printed(expected) })
 }
 
+// README.md gives this example.
+test "ordered and at don't hold the fields of an inner record" with scenarios {
+  records = `
+    record Hdr { len: u16; body: u8[1001] protected; crc: u8; }
+    record Wire ordered { h: Hdr at 0; }
+    `
+  expected = `
+    record Hdr
+    declared: 1004 bytes aligned to 2
+    exposure: body can reach 2 bytes of len, 1 byte of crc, 2 bytes past the record
+    repaired: 1008 bytes aligned to 4 (+4)
+    offset   was  size  cost  inner  field      type      bounds   notes
+         0     2  1001     4         body       u8[1001]  0..1004
+      1001           3               (padding)
+      1004     0     2               len        u16
+      1006  1003     1               crc        u8
+      1007           1               (padding)
+
+    record Wire
+    declared: 1004 bytes aligned to 2
+    repaired: 1008 bytes aligned to 4 (+4)
+    offset  was  size  cost  inner  field  type  bounds  notes
+         0    0  1008            4  h      Hdr           pinned
+    `
+  with_tool(() => { expect run_on("", records) == printed(expected) })
+}
+
 test "a record that comes after every pin doesn't give way" with scenarios {
   records = `
     record Msg { id: u32 at 0; body: u8[2001] protected at 8; }
@@ -550,6 +609,35 @@ test "a file isn't refused because a record after every pin can't give way" with
     }
     record Disk {
       logs: Log[1000];
+    }
+    `
+  with_tool(() => { expect run_on("--emit", "{records}\n") == printed(expected) })
+}
+
+// README.md gives this example.
+test "the record in an ordered one's last pinned field gives way too" with scenarios {
+  records = `
+    record Msg { id: u32 at 0; body: u8[2001] protected at 8; }
+    record Log { text: u8[64000] protected; }
+    record Frame ordered { tag: u32; msg: Msg; crc: u32 at 2020; log: Log at 2048; }
+    `
+  expected = `
+    bounds mantissa 8;
+    record Msg {
+      id: u32 at 0;
+      body: u8[2001] protected at 8;
+      pad 7;
+    }
+    record Log align 4 {
+      pad 252;
+      text: u8[64000] protected;
+      pad 252;
+    }
+    record Frame ordered {
+      tag: u32;
+      msg: Msg;
+      crc: u32 at 2020;
+      log: Log at 2048;
     }
     `
   with_tool(() => { expect run_on("--emit", "{records}\n") == printed(expected) })
@@ -741,12 +829,30 @@ test "--check lists the exposures, and exits with 1 if there are any" with scena
   })
 }
 
+test "--check lists the exposures of every record, and judges an array as a whole" with scenarios {
+  records = `
+    record Packet { length: u16; payload: u8[1001] protected; secret: u8; }
+    record Key { bytes: u8[255] protected; }
+    record Pool { used: u8; keys: Key[4] protected; spare: u8[256] protected; }
+    `
+  expected = `
+    Packet.payload can reach 2 bytes of length, 1 byte of secret, 2 bytes past the record
+    Pool.keys can reach 6 bytes before the record, 1 byte of used, 7 bytes of spare
+    Pool.spare can reach 1 byte of keys, 1 byte past the record
+    `
+  with_tool(() => {
+    expect run_on("--check", records) == printed(expected, exit_code: 1)
+  })
+}
+
 test "input that can't be used exits with 2" with scenarios {
   with_tool(() => {
     expect run_command("x") == refused(2, "\"x\": no such file or folder")
     scenarios.write_file("binary", [u8(0xff)])
     expect run_command("binary") == refused(2, "the input isn't UTF-8")
     expect run_on("", "record 7") == refused(2, "line 2, column 8: expected a record's name")
+    expect run_on("", "record A \{ b: B; }\nrecord B \{ x: u8; }\n")
+      == refused(2, "line 2, column 15: no type named B is declared before this record")
     expect run_on("", `record A { a: u32 at 2; }`)
       == refused(2, "A.a is pinned at 2, which isn't a multiple of its alignment, 4")
     expect run_on("", `record A { a: u32; b: u8 at 3; }`)
