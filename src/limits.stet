@@ -3,8 +3,9 @@
 // make up for it.
 import ./bounds { Alignment, address_bits, address_space }
 import ./layout { Layout, Misfit }
+import ./nesting { held_by }
 import ./plan { Refusal }
-import ./records { Declarations, Field, Record }
+import ./records { Declarations, Record }
 import ./repair { Limit }
 
 // Returns the limits that a repair starts from. Where it can, it applies the cap only to the
@@ -27,13 +28,13 @@ pub fn for_cap(declarations: Declarations, declared: [Layout], cap: Alignment) -
 // Lowers each record's limit to the most that it can be aligned to. A record that's pinned at 12 in
 // another can only be aligned to 4, and so can any record inside it.
 fn for_pins(records: [Record], take limits: List<Limit>) -> List<Limit> {
+  for pin in nesting.pins_in(records) {
+    limits[pin.inner].most_align = min(limits[pin.inner].most_align, pin.most_align())
+  }
+
   for at, record in reverse records {
-    for field in record.fields {
-      :record(inner) = field.element else continue
+    for inner in held_by(record.fields) {
       limits[inner].most_align = min(limits[inner].most_align, limits[at].most_align)
-      if field.pin is some(pin) and pin > 0 {
-        limits[inner].most_align = min(limits[inner].most_align, 1 << pin.trailing_zeros())
-      }
     }
   }
 
@@ -88,7 +89,7 @@ fn try_from(declarations: Declarations, declared: [Layout], take start: List<Lim
   var trial = Trial {
     declarations,
     declared,
-    holders: holders_of(declarations.records),
+    holders: nesting.holders_of(declarations.records),
     limits: start,
     has_layout: List.filled(declared.size, false),
     layouts: declared,
@@ -211,18 +212,4 @@ fn in_the_way(record: Record, misfit: Misfit) -> List<Size> {
   if misfit is :too_large { return held_by(record.fields) }
   last = record.fields.find_last_where(field => field.pin is not none) else panic("a pin misfits")
   held_by(record.fields[..=last])
-}
-
-fn held_by(fields: [Field]) -> List<Size> {
-  fields.filter_map(field => if field.element is :record(inner) { inner } else { none })
-}
-
-// Returns the records that hold each record.
-fn holders_of(records: [Record]) -> List<List<Size>> {
-  var holders = List.filled(records.size, List<Size>())
-  for at, record in records {
-    for inner in held_by(record.fields) { holders[inner].push(at) }
-  }
-
-  holders
 }

@@ -1,19 +1,11 @@
 // Finds the pin in another record that's in the way of a refused record's repair.
-import ./bounds { Alignment, Offset, address_space }
+import ./bounds { Alignment, address_space }
 import ./layout { Layout }
 import ./limits
+import ./nesting { Pin, held_by }
 import ./plan
 import ./records { Declarations, Record }
 import ./rules
-
-// `record` pins its `field`, whose elements are the record `inner`. Those are all positions.
-pub data Pin { record: Size, field: Size, offset: Offset, inner: Size }
-
-pub spec fn Pin.is_in(self, records: [Record]) -> Bool {
-  record = records.get(@record) else return false
-  field = record.fields.get(@field) else return false
-  field.pin == @offset and field.element == :record(@inner)
-}
 
 // The pin keeps the record `held` from being aligned to `align`.
 pub data Hold { pin: Pin, held: Size, align: Alignment }
@@ -35,14 +27,12 @@ pub fn hold_on(declarations: Declarations, refused: Size, cap: Alignment = addre
 
   records = declarations.records[..]
   is_inside = inside(records, refused)
-  pins = pins_outside(records, is_inside)
+  pins = nesting.pins_in(records).filter(pin => not is_inside[pin.record])
   if pins.is_empty() { return none }  // This only saves laying the record out again.
 
   aligns = try aligns_alone(declarations, is_inside, cap)
   needed = most_inside(records, aligns)
-  pin = try pins
-    .filter(pin => pin.offset % needed[pin.inner] != 0)
-    .min_by(pin => pin.offset.trailing_zeros())
+  pin = try pins.filter(pin => pin.offset % needed[pin.inner] != 0).min_by(pin => pin.most_align())
   for held, is_under_pin in reverse inside(records, pin.inner) {
     if is_under_pin and pin.offset % aligns[held] != 0 {
       prove every layouts: [Layout] {
@@ -80,29 +70,10 @@ fn inside(records: [Record], outer: Size) -> List<Bool> {
   is_inside[outer] = true
   for at, record in reverse records {
     if not is_inside[at] { continue }
-    for field in record.fields {
-      if field.element is :record(inner) { is_inside[inner] = true }
-    }
+    for inner in held_by(record.fields) { is_inside[inner] = true }
   }
 
   is_inside
-}
-
-// Returns the pins that could hold a record down, in the order of the file.
-fn pins_outside(records: [Record], is_inside: [Bool]) -> List<Pin> {
-  claim every pin in result { pin.is_in(records) }
-
-  var pins = List<Pin>()
-  for at, record in records {
-    if is_inside[at] { continue }
-    for number, field in record.fields {
-      if field.element is :record(inner) and field.pin is some(offset) and offset > 0 {
-        pins.push(Pin { record: at, field: number, offset, inner })
-      }
-    }
-  }
-
-  pins
 }
 
 // Repairs a file of just the records inside, and returns their alignments, or none if it's refused.
@@ -129,9 +100,7 @@ fn aligns_alone(declarations: Declarations, is_inside: [Bool], cap: Alignment) -
 // Returns the most that each record, or any inside it, is aligned to.
 fn most_inside(records: [Record], take aligns: List<Alignment>) -> List<Alignment> {
   for at, record in records {
-    for field in record.fields {
-      if field.element is :record(inner) { aligns[at] = max(aligns[at], aligns[inner]) }
-    }
+    for inner in held_by(record.fields) { aligns[at] = max(aligns[at], aligns[inner]) }
   }
 
   aligns
