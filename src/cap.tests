@@ -4,8 +4,9 @@ import random
 import ./audit
 import ./bounds { Alignment }
 import ./parser
-import ./plan { Refusal, Repairs }
+import ./plan { Repairs }
 import ./records { Declarations, Field, Record }
+import ./refusal { Refusal }
 import ./samples
 import ./search
 
@@ -190,7 +191,7 @@ test "a record that's above the cap as declared is refused, whether or not it ex
   hopeless = `record Hopeless { a: u8[1001] protected at 0; b: u8 at 1001; }`
   expect aligns_in("{hopeless} record A {fields} record B \{ a: A; }", 4) fails Refusal {
     record: 1,
-    misfit: :above_cap(8, 4),
+    reason: :above_cap(8, 4),
   }
 
   expect aligns_in("record A {fields}", 8) == [8]

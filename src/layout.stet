@@ -137,7 +137,6 @@ pub type Misfit =
   | too_large
   | pin_misaligned(member: Member, pin: Offset)
   | pin_too_early(member: Member, pin: Offset, earliest: Int)
-  | above_cap(declared: Alignment, cap: Alignment)
 
 // Puts the slots one after another, each as early as it can go.
 pub fn place(slots: [Slot], least_align: Alignment) -> Layout fails Misfit {

@@ -4,8 +4,9 @@
 import ./bounds { Alignment, address_bits, address_space }
 import ./layout { Layout, Misfit }
 import ./nesting { held_by }
-import ./plan { Refusal }
+import ./plan
 import ./records { Declarations, Record }
+import ./refusal { Refusal }
 import ./repair { Limit }
 
 // Returns the limits that a repair starts from. Where it can, it applies the cap only to the
@@ -181,7 +182,7 @@ fn Trial.note_furthest(edit self) {
   }
 
   if @furthest is some(known) and known.record >= first.key { return }
-  @furthest = Refusal { record: first.key, misfit: first.value }
+  @furthest = Refusal { record: first.key, reason: :misfit(first.value) }
 }
 
 // Applies the cap to each record that has no layout or is aligned to more than `allowed`, and to

@@ -75,9 +75,9 @@ test "a file can still be refused because only some of its inner records can be 
 test "a record that holds no others is refused if a holder's pin keeps it from being aligned" {
   inner = `bounds mantissa 8; record A { big: u8[1000] protected at 0; }`
   expect shapes_in(inner) == [(1000, 4)]
-  expect shapes_in(inner + `record B { a: A at 1; }`) fails plan.Refusal {
+  expect shapes_in(inner + `record B { a: A at 1; }`) fails Refusal {
     record: 0,
-    misfit: :pin_too_early(_, 0, 3),
+    reason: :misfit(:pin_too_early(_, 0, 3)),
   }
 }
 
@@ -130,7 +130,7 @@ test "the records in an ordered one give way to the end of the address space" {
 
 test "a refusal names the record that has no repair, and not an earlier one that has" {
   hopeless = `record R2 ordered { f0: u8; f1: R0; f2: u8 at 27; }`
-  expect shapes_in("{tight} {hopeless}") fails plan.Refusal { record: 2, .. }
+  expect shapes_in("{tight} {hopeless}") fails Refusal { record: 2, .. }
 }
 
 test "the layouts that are found without costs are the plan's, and so are the refusals" {

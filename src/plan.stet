@@ -5,14 +5,12 @@ import ./exposure
 import ./layout { Layout, Member, Misfit, Slot }
 import ./limits
 import ./records { Declarations, Record }
+import ./refusal { Refusal }
 import ./repair { Job, Limit }
 import ./rules
 
 // Each list has an item for each record.
 pub data Repairs { layouts: List<Layout>, costs: List<List<Cost>> }
-
-// `record` is a position in the file.
-pub data Refusal { record: Size, misfit: Misfit }
 
 // Lays the records out as they're written, with no thought for bounds.
 pub fn as_declared(declarations: Declarations) -> List<Layout> fails Refusal {
@@ -21,7 +19,7 @@ pub fn as_declared(declarations: Declarations) -> List<Layout> fails Refusal {
   var layouts = List<Layout>()
   for at, record in declarations.records {
     laid_out = layout.place(declared_slots(record, layouts), record.align) catch misfit {
-      fail Refusal { record: at, misfit }
+      fail Refusal { record: at, reason: :misfit(misfit) }
     }
 
     prove rules.is_as_declared(record, laid_out, layouts)
@@ -63,7 +61,7 @@ pub fn repaired(
 
   // No repair takes away what a record's `align` or its fields' types ask for.
   if declared.find_where(laid_out => laid_out.align > cap) is some(record) {
-    fail Refusal { record, misfit: :above_cap(declared[record].align, cap) }
+    fail Refusal { record, reason: :above_cap(declared[record].align, cap) }
   }
 
   start = limits.for_cap(declarations, declared, cap)
@@ -102,7 +100,7 @@ fn repaired_within(
       layouts,
       record_limits[at],
     ) catch misfit {
-      fail Refusal { record: at, misfit }
+      fail Refusal { record: at, reason: :misfit(misfit) }
     }
 
     layouts.push(laid_out)

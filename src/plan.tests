@@ -35,7 +35,7 @@ test "an array that's too large is refused, even if its size overflows" {
   counts = each("[0x1000000000000]", "[0x100000000000][0x100000000000]")
   expect as_declared(declare("record A \{ x: u16{counts}; }")) fails Refusal {
     record: 0,
-    misfit: :too_large,
+    reason: :misfit(:too_large),
   }
 }
 
@@ -44,8 +44,8 @@ test "a repair breaks no rule, in any element at any address" {
   var repairs = 0
   for seed in 0..2000 {
     file = samples.declarations(u64(seed), has_pins: seed % 2 == 0, scale)
-    layouts = audit.sketches(repaired(file, as_declared(file)).layouts) catch refusal {
-      expect refusal.misfit is :pin_too_early(_, _, _)
+    layouts = audit.sketches(repaired(file, as_declared(file)).layouts) catch refused {
+      expect refused.reason is :misfit(:pin_too_early(_, _, _))
       expect seed % 2 == 0  // Only pins can stand in the way.
       continue
     }

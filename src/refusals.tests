@@ -4,8 +4,9 @@ import server/scenarios { CommandResult, run_command }
 import ./audit
 import ./bounds { Alignment, address_space }
 import ./main
-import ./plan { Refusal }
+import ./plan
 import ./records { Declarations, Field }
+import ./refusal { Refusal }
 import ./samples
 
 // `holder` and `held` are positions in the file.
@@ -25,7 +26,8 @@ pub fn expected(
     return CommandResult { exit_code: 1, stderr }
   }
 
-  :pin_too_early(member, pin, earliest) = refused.misfit else panic("only a pin is in the way")
+  :misfit(:pin_too_early(member, pin, earliest)) =
+    refused.reason else panic("only a pin is in the way")
   record = file.records[refused.record]
   expect record.fields[member.field].pin == pin and pin < earliest
   var line = "padbounds: found no repair: {record.name}.{record.fields[member.field].name} "

@@ -1,5 +1,6 @@
 import ./parser
 import ./plan
+import ./refusal { Refusal }
 
 // Describes the last record's repair, as in "a@0 b@4 size 8 align 4".
 fn repaired(records: Str) -> Text {
@@ -89,9 +90,9 @@ test "an order is found even where packing the fields would overflow the address
 test "a field that no longer fits before a pin moves past it, unless the record is ordered" {
   fields = `{ big: u8[1001] protected; a: u8; b: u8 at 1004; }`
   expect repaired("record A {fields}") == "big@0 b@1004 a@1005 size 1008 align 4"
-  expect repaired("record A ordered {fields}") fails plan.Refusal {
+  expect repaired("record A ordered {fields}") fails Refusal {
     record: 0,
-    misfit: :pin_too_early(_, 1004, 1005),
+    reason: :misfit(:pin_too_early(_, 1004, 1005)),
   }
 }
 
@@ -132,13 +133,13 @@ test "a holder loses its pads just when the record in it changes size or alignme
 }
 
 test "pins that leave no room are refused" {
-  expect repaired(`record A { big: u8[1001] protected at 0; b: u8 at 1003; }`) fails plan.Refusal {
+  expect repaired(`record A { big: u8[1001] protected at 0; b: u8 at 1003; }`) fails Refusal {
     record: 0,
-    misfit: :pin_too_early(_, 1003, 1004),
+    reason: :misfit(:pin_too_early(_, 1003, 1004)),
   }
 
-  expect repaired(`record A { big: u8[0xffffffffffff] protected; b: u8; }`) fails plan.Refusal {
+  expect repaired(`record A { big: u8[0xffffffffffff] protected; b: u8; }`) fails Refusal {
     record: 0,
-    misfit: :too_large,
+    reason: :misfit(:too_large),
   }
 }

@@ -2,10 +2,11 @@
 import unicode
 import ./bounds { Encoding }
 import ./exposure { Exposure }
-import ./layout { Layout, Placed }
+import ./layout { Layout, Misfit, Placed }
 import ./outside { Hold }
-import ./plan { Refusal, Repairs }
+import ./plan { Repairs }
 import ./records { Declarations, Field, Record }
+import ./refusal { Refusal }
 
 const headings: List<Text> = [
   "offset", "was", "size", "cost", "inner", "field", "type", "bounds", "notes",
@@ -111,7 +112,15 @@ pub fn no_repair(declarations: Declarations, refused: Refusal, cause: Hold?) -> 
 
 pub fn refusal(declarations: Declarations, refused: Refusal) -> Text {
   record = declarations.records[refused.record]
-  match refused.misfit {
+  match refused.reason {
+    :misfit(misfit) => misfit_line(record, misfit)
+    :above_cap(declared, cap) =>
+      "{record.name} is aligned to {declared} as it's declared, but --max-align is {cap}"
+  }
+}
+
+fn misfit_line(record: Record, misfit: Misfit) -> Text {
+  match misfit {
     :too_large => "{record.name} doesn't fit in 2^48 bytes"
     :pin_misaligned(member, pin) =>
       "{record.name}.{record.fields[member.field].name} is pinned at {pin}, "
@@ -119,8 +128,6 @@ pub fn refusal(declarations: Declarations, refused: Refusal) -> Text {
     :pin_too_early(member, pin, earliest) =>
       "{record.name}.{record.fields[member.field].name} is pinned at {pin}, "
         + "but there's no room for it before {earliest}"
-    :above_cap(declared, cap) =>
-      "{record.name} is aligned to {declared} as it's declared, but --max-align is {cap}"
   }
 }
 
