@@ -1,4 +1,5 @@
 import ./audit { Sketch }
+import ./members
 import ./parser
 import ./plan
 import ./records { Declarations }
@@ -220,7 +221,7 @@ test "adding slots up gives the same sizes as arranging them" {
         encoding: file.encoding,
         record,
         declared: declared[at],
-        members: plan.members_of(record, layouts),
+        members: members.members_of(record, layouts),
         limit: repair.Limit {},
       }
 

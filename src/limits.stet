@@ -4,7 +4,6 @@
 import ./bounds { Alignment, address_bits, address_space }
 import ./layout { Layout, Misfit }
 import ./nesting { held_by }
-import ./plan
 import ./records { Declarations, Record }
 import ./refusal { Refusal }
 import ./repair { Limit }
@@ -166,7 +165,7 @@ fn Trial.lay_out(edit self, at: Size) {
   }
 
   inner = @layouts[..at]
-  repaired = plan.next_job(@declarations, @declared, inner, @limits[at]).repair() catch misfit {
+  repaired = repair.next_job(@declarations, @declared, inner, @limits[at]).repair() catch misfit {
     @misfits[at] = misfit
     return
   }

@@ -1,5 +1,6 @@
 import ./audit { Sketch }
 import ./parser
+import ./plan
 import ./records { Field }
 import ./samples
 import ./search

@@ -1,12 +1,13 @@
 // Lays out all of a file's records, each after the ones that it holds.
-import ./bounds { Alignment, Length, address_space }
+import ./bounds { Alignment, address_space }
 import ./cost { Cost }
 import ./exposure
-import ./layout { Layout, Member, Misfit, Slot }
+import ./layout { Layout, Misfit, Slot }
 import ./limits
+import ./members { members_of }
 import ./records { Declarations, Record }
 import ./refusal { Refusal }
-import ./repair { Job, Limit }
+import ./repair { Limit }
 import ./rules
 
 // Each list has an item for each record.
@@ -130,7 +131,7 @@ fn repair_next(
 
   spec record = declarations.records[at]
   prove rules.is_as_declared(record, declared[at], declared[..at])
-  job = next_job(declarations, declared, layouts, limit)
+  job = repair.next_job(declarations, declared, layouts, limit)
   prove job.is_well_formed()
   prove every number, field in record.fields {
     if rules.keeps_shape(field.element, declared, layouts) {
@@ -150,60 +151,4 @@ fn repair_next(
     costs,
   )
   (laid_out, costs)
-}
-
-// Returns the job of repairing the record that comes after those in `layouts`.
-pub fn next_job(
-  declarations: Declarations,
-  declared: [Layout],
-  layouts: [Layout],
-  limit: Limit,
-) -> Job fails Misfit {
-  at = layouts.size
-  Job {
-    encoding: declarations.encoding,
-    record: declarations.records[at],
-    declared: declared[at],
-    members: members_of(declarations.records[at], layouts),
-    limit,
-  }
-}
-
-// Returns the record's fields in the order declared, given the layouts of the records before it.
-pub fn members_of(record: Record, layouts: [Layout]) -> List<Member> fails Misfit {
-  claim fails == any field in record.fields { rules.size_of(field, layouts) > bounds.address_space }
-  claim if succeeds { result.size == record.fields.size }
-  claim if succeeds {
-    every at, member in result {
-      member.field == at and rules.is_member_for(record.fields[at], member, layouts)
-    }
-  }
-
-  var members = List<Member>()
-  for at, field in record.fields {
-    (stride, align) = match field.element {
-      :scalar(scalar) => (Length(scalar.size), scalar.size)
-      :record(inner) => (layouts[inner].size, layouts[inner].align)
-    }
-
-    var size: Length = stride
-    for done, count in field.dimensions {
-      invariant size == stride * rules.element_count(field.dimensions[..done])
-
-      proof rules.more_counts_are_no_fewer(field.dimensions, done + 1)
-      prove size * count <= rules.size_of(field, layouts)
-      product = size.checked_mul(count) else fail :too_large
-      size = Length.of(product) else fail :too_large
-    }
-
-    members.push(Member {
-      field: at,
-      size,
-      align,
-      pin: field.pin,
-      is_protected: field.is_protected,
-    })
-  }
-
-  members
 }

@@ -2,9 +2,10 @@
 import ./bounds { Alignment, Encoding, address_space }
 import ./exposure
 import ./layout { Layout, Member, Misfit, Slot }
+import ./members { members_of }
 import ./orders
 import ./packing
-import ./records { Record }
+import ./records { Declarations, Record }
 import ./rules
 
 // What the cap, and the pins of the records that hold a record, ask of it.
@@ -20,6 +21,23 @@ pub data Job {
   declared: read Layout,
   members: List<Member>,  // In the order declared, with the repaired sizes of any inner records.
   limit: Limit,
+}
+
+// Returns the job of repairing the record that comes after those in `layouts`.
+pub fn next_job(
+  declarations: Declarations,
+  declared: [Layout],
+  layouts: [Layout],
+  limit: Limit,
+) -> Job fails Misfit {
+  at = layouts.size
+  Job {
+    encoding: declarations.encoding,
+    record: declarations.records[at],
+    declared: declared[at],
+    members: members_of(declarations.records[at], layouts),
+    limit,
+  }
 }
 
 pub spec fn Job.is_well_formed(self) -> Bool {
