@@ -1,4 +1,5 @@
 import ./audit { Sketch }
+import ./limits
 import ./members
 import ./parser
 import ./plan
@@ -222,7 +223,7 @@ test "adding slots up gives the same sizes as arranging them" {
         record,
         declared: declared[at],
         members: members.members_of(record, layouts),
-        limit: repair.Limit {},
+        limit: limits.Limit {},
       }
 
       (start, changes) = changes_of(job)

@@ -1,215 +1,28 @@
-// Proposes how far each record has to give way to the pins of those that hold it, and to a cap on
-// alignment. A record that's aligned less is still safe, since its protected fields are padded to
-// make up for it.
-import ./bounds { Alignment, address_bits, address_space }
-import ./layout { Layout, Misfit }
+// What the rest of a file asks of each record's repair. A record that's aligned less is still safe,
+// since its protected fields are padded to make up for it.
+import ./bounds { Alignment, address_space }
 import ./nesting { held_by }
-import ./records { Declarations, Record }
-import ./refusal { Refusal }
-import ./repair { Limit }
+import ./records { Record }
 
-// Returns the limits that a repair starts from. Where it can, it applies the cap only to the
-// records that come out above it, since a limit can change the layout or the costs of one that's
-// below it. Where that fails, it applies it to all of the records that are tied to the failure.
-pub fn for_cap(declarations: Declarations, declared: [Layout], cap: Alignment) -> List<Limit> {
-  records = declarations.records[..]
-  uncapped = for_pins(records, List.filled(records.size, Limit {}))
-  if cap == address_space { return uncapped }
+pub data Limit {
+  most_align: Alignment = address_space,
+  is_cramped: Bool = false,  // Every byte counts, so it's reordered even if it hasn't grown.
+}
 
-  capped = Limit { most_align: cap }
-  free = try_from(declarations, declared, uncapped)
-  var limits =
-    for_pins(records, free.layouts.map(one => if one.align > cap { capped } else { Limit {} }))
-  free.cap_failed_groups(edit limits, cap, allowed: address_space)
-  try_from(declarations, declared, limits).cap_failed_groups(edit limits, cap, allowed: cap)
+pub fn Limit.lower_to(edit self, align: Alignment) { @most_align = min(@most_align, align) }
+
+// Limits each record to the most that the file's pins let it be aligned to. A record that's pinned
+// at 12 in another can only be aligned to 4.
+pub fn for_pins(records: [Record]) -> List<Limit> {
+  var limits = List.filled(records.size, Limit {})
+  for pin in nesting.pins_in(records) { limits[pin.inner].lower_to(pin.most_align()) }
+  pass_inward(records, edit limits)
   limits
 }
 
-// Lowers each record's limit to the most that it can be aligned to. A record that's pinned at 12 in
-// another can only be aligned to 4, and so can any record inside it.
-fn for_pins(records: [Record], take limits: List<Limit>) -> List<Limit> {
-  for pin in nesting.pins_in(records) {
-    limits[pin.inner].most_align = min(limits[pin.inner].most_align, pin.most_align())
-  }
-
+// A record is aligned as far as those inside it are, so its limit is theirs too.
+pub fn pass_inward(records: [Record], edit limits: [Limit]) {
   for at, record in reverse records {
-    for inner in held_by(record.fields) {
-      limits[inner].most_align = min(limits[inner].most_align, limits[at].most_align)
-    }
+    for inner in held_by(record.fields) { limits[inner].lower_to(limits[at].most_align) }
   }
-
-  limits
-}
-
-// An inner record's repair can push a field past a pin, where another repair wouldn't. So this
-// returns tighter limits, under which no record is refused. If it finds none, it fails with the
-// refusal that's furthest through the file, so as not to name a record that could be repaired.
-pub fn tightened(declarations: Declarations, declared: [Layout], start: [Limit]) -> List<Limit>
-    fails Refusal {
-  trial = try_from(declarations, declared, start)
-  if trial.furthest is some(refusal) { fail refusal }
-  trial.limits
-}
-
-// Returns the layouts that `plan.repaired` would, or none if it would refuse the file. This leaves
-// out the costs, which can take far longer.
-pub fn repaired_layouts(
-  declarations: Declarations,
-  declared: [Layout],
-  cap: Alignment,
-) -> List<Layout>? {
-  if declared.any(laid_out => laid_out.align > cap) { return none }
-  trial = try_from(declarations, declared, for_cap(declarations, declared, cap))
-  if trial.furthest is none { trial.layouts } else { none }
-}
-
-// A file that's laid out under limits. A record that holds one with no layout has none either, but
-// isn't refused, since it can't be told yet whether it will fit. Each list has an item for each
-// record.
-type Trial {
-  declarations: read Declarations,
-  declared: [Layout],
-  holders: List<List<Size>>,
-  limits: List<Limit>,
-  has_layout: List<Bool>,
-  layouts: List<Layout>,  // This is out of date for a record that has no layout.
-
-  // The lowest ceiling that each record and all those in it were given since it was last laid out.
-  ceilings: List<Alignment?>,
-
-  // Why each record that's refused now is refused.
-  misfits: Map<Size, Misfit> = Map(),
-
-  // The first refusal in whichever attempt got furthest, or none if no record is refused now.
-  furthest: Refusal? = none,
-}
-
-// Lays the file out, and tightens the limits until no record is refused or that changes nothing.
-fn try_from(declarations: Declarations, declared: [Layout], take start: List<Limit>) -> Trial {
-  var trial = Trial {
-    declarations,
-    declared,
-    holders: nesting.holders_of(declarations.records),
-    limits: start,
-    has_layout: List.filled(declared.size, false),
-    layouts: declared,
-    ceilings: List.filled(declared.size, none),
-  }
-
-  for at in 0..declared.size { trial.lay_out(at) }
-  trial.note_furthest()
-  while trial.make_room() {}
-  trial
-}
-
-// Packs what's in the way of each record that's refused now, and then halves its alignment until
-// that record fits. It serves them all in each round, so there are at most 49 however many there
-// are. One that's refused meanwhile waits for the next call, since packing may be enough for it.
-// Returns whether any limit changed.
-fn Trial.make_room(edit self) -> Bool {
-  var served = @misfits.map((at, misfit) => (at, in_the_way(@declarations.records[at], misfit)))
-  var is_changed = false
-  for power in reverse 0..=address_bits {
-    served.retain(((at, _)) => @misfits.has(at))
-    if served.is_empty() { break }
-
-    changed = @give_way(served.flat_map(((_, inner)) => copy inner), 1 << power)
-    if changed.is_empty() { continue }
-    @lay_out_again(changed)
-    @note_furthest()
-    is_changed = true
-  }
-
-  is_changed
-}
-
-// Has these records, and all that are inside them, packed and aligned to no more than `ceiling`.
-// Returns those whose limits changed.
-fn Trial.give_way(edit self, take records: List<Size>, ceiling: Alignment) -> List<Size> {
-  var changed = List<Size>()
-  while records.pop() is some(at) {
-    if @ceilings[at] is some(lowest) and lowest <= ceiling { continue }
-    @ceilings[at] = ceiling
-    records.append(held_by(@declarations.records[at].fields))
-
-    limit = Limit { most_align: min(@limits[at].most_align, ceiling), is_cramped: true }
-    is_too_aligned = @layouts[at].align > max(ceiling, @declared[at].align)
-    if limit != @limits[at] and (is_too_aligned or not @limits[at].is_cramped) {
-      @limits[at] = limit
-      changed.push(at)
-    }
-  }
-
-  changed
-}
-
-// Lays out these records again, and their holders, in the order of the file. It stops at one that
-// still has no layout, so a deep nest of tight pins takes linear time.
-fn Trial.lay_out_again(edit self, take changed: List<Size>) {
-  var stale = Heap.of(changed, (a, b) => a < b)
-  while stale.pop((a, b) => a < b) is some(at) {
-    if stale.peek() == at { continue }
-    had_layout = @has_layout[at]
-    @lay_out(at)
-    if not had_layout and not @has_layout[at] { continue }
-    for holder in @holders[at] { stale.push(holder, (a, b) => a < b) }
-  }
-}
-
-fn Trial.lay_out(edit self, at: Size) {
-  @has_layout[at] = false
-  @ceilings[at] = none
-  _ = @misfits.swap_remove(at)
-  for field in @declarations.records[at].fields {
-    if field.element is :record(held) and not @has_layout[held] { return }
-  }
-
-  inner = @layouts[..at]
-  repaired = repair.next_job(@declarations, @declared, inner, @limits[at]).repair() catch misfit {
-    @misfits[at] = misfit
-    return
-  }
-
-  @layouts[at] = repaired
-  @has_layout[at] = true
-}
-
-fn Trial.note_furthest(edit self) {
-  first = @misfits.entry_list().min_by(entry => entry.key) else {
-    @furthest = none
-    return
-  }
-
-  if @furthest is some(known) and known.record >= first.key { return }
-  @furthest = Refusal { record: first.key, reason: :misfit(first.value) }
-}
-
-// Applies the cap to each record that has no layout or is aligned to more than `allowed`, and to
-// all that hold or are held by those, however indirectly.
-fn Trial.cap_failed_groups(self, edit limits: [Limit], cap: Alignment, allowed: Alignment) {
-  var failed = List<Size>(), is_capped = List.filled(limits.size, false)
-  for at, laid_out in @layouts {
-    if not @has_layout[at] or laid_out.align > allowed { failed.push(at) }
-  }
-
-  while failed.pop() is some(at) {
-    if is_capped[at] { continue }
-    is_capped[at] = true
-    limits[at].most_align = min(limits[at].most_align, cap)
-    failed.extend(@holders[at])
-    failed.append(held_by(@declarations.records[at].fields))
-  }
-}
-
-// Returns the records that a refused one holds in the way of its pins. A field that's after all of
-// the pins, or can be moved there, is in the way of none. But the end of the address space comes
-// after every field.
-fn in_the_way(record: Record, misfit: Misfit) -> List<Size> {
-  if not record.is_ordered {
-    return held_by(record.fields.filter(field => field.pin is not none))
-  }
-
-  if misfit is :too_large { return held_by(record.fields) }
-  last = record.fields.find_last_where(field => field.pin is not none) else panic("a pin misfits")
-  held_by(record.fields[..=last])
 }

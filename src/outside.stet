@@ -1,7 +1,6 @@
 // Finds the pin in another record that's in the way of a refused record's repair.
 import ./bounds { Alignment, address_space }
 import ./layout { Layout }
-import ./limits
 import ./nesting { Pin, held_by }
 import ./plan
 import ./records { Declarations, Record }
@@ -93,7 +92,7 @@ fn aligns_alone(declarations: Declarations, is_inside: [Bool], cap: Alignment) -
   }
 
   declared = plan.as_declared(alone) catch _ { panic("these records were valid in the whole file") }
-  layouts = try limits.repaired_layouts(alone, declared, cap)
+  layouts = plan.repaired_layouts(alone, declared, cap) catch _ { return none }
   List.filled_by(positions.size, at => if is_inside[at] { layouts[positions[at]].align } else { 1 })
 }
 

@@ -1,13 +1,15 @@
 // Lays out all of a file's records, each after the ones that it holds.
 import ./bounds { Alignment, address_space }
+import ./capping
 import ./cost { Cost }
 import ./exposure
+import ./giving_way
 import ./layout { Layout, Misfit, Slot }
-import ./limits
+import ./limits { Limit }
 import ./members { members_of }
 import ./records { Declarations, Record }
 import ./refusal { Refusal }
-import ./repair { Limit }
+import ./repair
 import ./rules
 
 // Each list has an item for each record.
@@ -60,20 +62,33 @@ pub fn repaired(
     succeeds and result.layouts == declared
   }
 
-  // No repair takes away what a record's `align` or its fields' types ask for.
-  if declared.find_where(laid_out => laid_out.align > cap) is some(record) {
-    fail Refusal { record, reason: :above_cap(declared[record].align, cap) }
-  }
-
-  start = limits.for_cap(declarations, declared, cap)
+  // In most files no record has to give way, so this first tries without.
+  start = starting_limits(declarations, declared, cap)
   repairs = repaired_within(declarations, declared, start) catch _ {
-    repaired_within(declarations, declared, limits.tightened(declarations, declared, start))
+    repaired_within(declarations, declared, giving_way.settle(declarations, declared, start).limits)
   }
 
   if repairs.layouts.any(laid_out => laid_out.align > cap) { panic("a repair is above the cap") }
 
   proof rules.every_element_is_safe(declarations, repairs.layouts)
   repairs
+}
+
+// Returns the layouts of `repaired`, or its refusal, without the costs, which can take far longer.
+pub fn repaired_layouts(
+  declarations: Declarations,
+  declared: [Layout],
+  cap: Alignment,
+) -> List<Layout> fails Refusal {
+  giving_way.settle(declarations, declared, starting_limits(declarations, declared, cap)).layouts
+}
+
+fn starting_limits(declarations: Declarations, declared: [Layout], cap: Alignment) -> List<Limit>
+    fails Refusal {
+  claim if rules.are_within(declared, cap) { succeeds }
+
+  if cap == address_space { return limits.for_pins(declarations.records) }
+  capping.limits_for(declarations, declared, cap)
 }
 
 fn repaired_within(

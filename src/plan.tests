@@ -236,3 +236,13 @@ test "a record of up to ten fields grows no more than it has to, with any pins o
 
   expect grown > seeds / 4
 }
+
+test "the layouts that are found without costs are the plan's, and so are the refusals" {
+  cap = each(1, 2, 4, address_space)
+  for seed in 0..3000 {
+    file = samples.nested(u64(seed))
+    declared = as_declared(file)
+    planned = some(repaired(file, declared, cap).layouts) catch _ { none }
+    expect (some(repaired_layouts(file, declared, cap)) catch _ { none }) == planned
+  }
+}

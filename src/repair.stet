@@ -2,17 +2,12 @@
 import ./bounds { Alignment, Encoding, address_space }
 import ./exposure
 import ./layout { Layout, Member, Misfit, Slot }
+import ./limits { Limit }
 import ./members { members_of }
 import ./orders
 import ./packing
 import ./records { Declarations, Record }
 import ./rules
-
-// What the cap, and the pins of the records that hold a record, ask of it.
-pub data Limit {
-  most_align: Alignment = address_space,
-  is_cramped: Bool = false,  // Every byte counts, so it's reordered even if it hasn't grown.
-}
 
 // One record to repair.
 pub data Job {

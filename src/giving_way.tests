@@ -134,16 +134,6 @@ test "a refusal names the record that has no repair, and not an earlier one that
   expect shapes_in("{tight} {hopeless}") fails Refusal { record: 2, .. }
 }
 
-test "the layouts that are found without costs are the plan's, and so are the refusals" {
-  cap = each(1, 2, 4, address_space)
-  for seed in 0..3000 {
-    file = samples.nested(u64(seed))
-    declared = plan.as_declared(file)
-    planned = some(plan.repaired(file, declared, cap).layouts) catch _ { none }
-    expect repaired_layouts(file, declared, cap) == planned
-  }
-}
-
 test "a record that holds a small one is refused just when the search finds no safe layout" {
   is_ordered = each(false, true)
   var refusals = 0, rescues = 0
@@ -187,8 +177,8 @@ fn held(file: Declarations, inner: Sketch, seed: Int, slack: Int) -> Declaration
 
 fn is_tightened(file: Declarations) -> Bool {
   declared = plan.as_declared(file)
-  start = for_cap(file, declared, address_space)
-  tightened(file, declared, start) != start
+  start = limits.for_pins(file.records)
+  settle(file, declared, start).limits != start
 }
 
 // Returns a record of one protected array that's pinned at 0 or not at all, and its repair.

@@ -2,11 +2,10 @@
 // pins each record at the cap, and delete it from the result.
 import random
 import ./audit
-import ./bounds { Alignment }
+import ./bounds
 import ./parser
 import ./plan { Repairs }
-import ./records { Declarations, Field, Record }
-import ./refusal { Refusal }
+import ./records { Field }
 import ./samples
 import ./search
 
