@@ -7,7 +7,7 @@ import ./giving_way
 import ./layout { Layout }
 import ./limits { Limit }
 import ./nesting
-import ./records { Declarations, Record }
+import ./records { Declarations }
 import ./refusal { Refusal }
 import ./rules
 
@@ -22,31 +22,27 @@ pub fn limits_for(declarations: Declarations, declared: [Layout], cap: Alignment
   }
 
   records = declarations.records[..]
+  holders = nesting.holders_of(records)
   var start = limits.for_pins(records)
-  uncapped = giving_way.aligns_reached(declarations, declared, start)
-  for at, reached in uncapped {
-    if reached is some(align) and align > cap { start[at].lower_to(cap) }
-  }
-
+  uncapped = giving_way.aligns_reached(declarations, declared, holders, start)
+  cap_all(uncapped.map(reached => reached is some(align) and align > cap), edit start, cap)
   limits.pass_inward(records, edit start)
 
-  // A group that has no repair without the cap has no alignments to go by. The next try would catch
-  // it too, but only after repeating all the rounds that just failed.
-  cap_groups(records, uncapped.map(reached => reached is none), edit start, cap)
+  // A group of tied records that has no repair without the cap has no alignments to go by. So it's
+  // capped whole at once, which also saves the next try from repeating the rounds that just failed.
+  is_refused = uncapped.map(reached => reached is none)
+  cap_all(nesting.tied_to(records, holders, is_refused), edit start, cap)
 
-  // Capping some records can get one that's tied to them refused, or aligned above the cap.
-  capped = giving_way.aligns_reached(declarations, declared, start)
-  cap_groups(records, capped.map(reached => not is_within(reached, cap)), edit start, cap)
+  // Capping some of a group can get another of its records refused, or aligned above the cap. That
+  // group is then capped whole too.
+  capped = giving_way.aligns_reached(declarations, declared, holders, start)
+  has_failed = capped.map(reached => not (reached is some(align) and align <= cap))
+  cap_all(nesting.tied_to(records, holders, has_failed), edit start, cap)
   start
 }
 
-fn is_within(reached: Alignment?, cap: Alignment) -> Bool {
-  reached is some(align) and align <= cap
-}
-
-// Applies the cap to each record that has failed, and to all that are tied to one.
-fn cap_groups(records: [Record], has_failed: [Bool], edit start: [Limit], cap: Alignment) {
-  for at, is_tied in nesting.tied_to(records, has_failed) {
-    if is_tied { start[at].lower_to(cap) }
+fn cap_all(is_chosen: [Bool], edit record_limits: [Limit], cap: Alignment) {
+  for at, edit limit in record_limits {
+    if is_chosen[at] { limit.lower_to(cap) }
   }
 }

@@ -5,7 +5,7 @@ import ./audit
 import ./bounds
 import ./parser
 import ./plan { Repairs }
-import ./records { Field }
+import ./records { Field, Record }
 import ./samples
 import ./search
 

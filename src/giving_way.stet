@@ -5,10 +5,11 @@
 import ./bounds { Alignment, address_bits }
 import ./layout { Layout, Misfit }
 import ./limits { Limit }
+import ./members { members_by }
 import ./nesting { held_by }
 import ./records { Declarations, Record }
 import ./refusal { Refusal }
-import ./repair
+import ./repair { Job }
 
 // Limits under which no record is refused, and the layouts that they give.
 pub data Settled { limits: List<Limit>, layouts: List<Layout> }
@@ -17,55 +18,70 @@ pub data Settled { limits: List<Limit>, layouts: List<Layout> }
 // file, so as not to name a record that could be repaired.
 pub fn settle(declarations: Declarations, declared: [Layout], take start: List<Limit>) -> Settled
     fails Refusal {
-  trial = try_from(declarations, declared, start)
-  if trial.furthest is some(refusal) { fail refusal }
-  Settled { limits: take trial.limits, layouts: take trial.layouts }
+  holders = nesting.holders_of(declarations.records)
+  trial = try_from(declarations, declared, holders, start)
+  if not trial.refused.is_empty() { fail trial.furthest else panic("each refusal is noted") }
+
+  var layouts = List<Layout>()
+  for outcome in take trial.outcomes {
+    :fits(laid_out) = take outcome else panic("a record only waits if another is refused")
+    layouts.push(laid_out)
+  }
+
+  Settled { limits: take trial.limits, layouts }
 }
 
 // Returns the alignment that each record ends up with, or none for one that gets no layout.
 pub fn aligns_reached(
   declarations: Declarations,
   declared: [Layout],
+  holders: [List<Size>],
   start: [Limit],
 ) -> List<Alignment?> {
-  trial = try_from(declarations, declared, start)
-  List.filled_by(declared.size, at => if trial.has_layout[at] {
-    trial.layouts[at].align
-  } else {
-    none
+  try_from(declarations, declared, holders, start).outcomes.map(outcome => {
+    if outcome is :fits(laid_out) { laid_out.align } else { none }
   })
 }
 
-// A file that's laid out under limits. A record that holds one with no layout has none either, but
-// isn't refused, since it can't be told yet whether it will fit. Each list has an item for each
-// record.
+// What a record's repair comes to under the limits so far.
+type Outcome =
+  | fits(Layout)
+  | refused(Misfit)
+  | waiting  // It holds a record that has no layout, so it can't be told yet whether it will fit.
+
+// A file that's laid out under limits. Each list has an item for each record.
 type Trial {
   declarations: read Declarations,
   declared: [Layout],
-  holders: List<List<Size>>,
+  holders: [List<Size>],
   limits: List<Limit>,
-  has_layout: List<Bool>,
-  layouts: List<Layout>,  // This is out of date for a record that has no layout.
+  outcomes: List<Outcome>,
 
   // The lowest ceiling that each record and all those in it were given since it was last laid out.
   ceilings: List<Alignment?>,
 
-  // Why each record that's refused now is refused.
-  misfits: Map<Size, Misfit> = Map(),
+  // These two follow from `outcomes`, and only save a round from searching it.
+  awaited: List<Int>,          // How many of each record's fields hold one that has no layout.
+  refused: Set<Size> = Set(),  // The records that are refused now.
 
-  // The first refusal in whichever attempt got furthest, or none if no record is refused now.
+  // The first refusal in whichever attempt got furthest, even if that record has fitted since.
   furthest: Refusal? = none,
 }
 
 // Lays the file out, and tightens the limits until no record is refused or that changes nothing.
-fn try_from(declarations: Declarations, declared: [Layout], take start: List<Limit>) -> Trial {
+fn try_from(
+  declarations: Declarations,
+  declared: [Layout],
+  holders: [List<Size>],
+  take start: List<Limit>,
+) -> Trial {
   var trial = Trial {
     declarations,
     declared,
-    holders: nesting.holders_of(declarations.records),
+    holders,
     limits: start,
-    has_layout: List.filled(declared.size, false),
-    layouts: declared,
+    outcomes: List.filled(declared.size, :waiting),
+    awaited: declarations.records.map(record => held_by(record.fields).size),
     ceilings: List.filled(declared.size, none),
   }
 
@@ -80,10 +96,10 @@ fn try_from(declarations: Declarations, declared: [Layout], take start: List<Lim
 // are. One that's refused meanwhile waits for the next call, since packing may be enough for it.
 // Returns whether any limit changed.
 fn Trial.make_room(edit self) -> Bool {
-  var served = @misfits.map((at, misfit) => (at, in_the_way(@declarations.records[at], misfit)))
+  var served = @refused.map(at => (at, in_the_way(@declarations.records[at], @misfit_of(at))))
   var is_changed = false
   for power in reverse 0..=address_bits {
-    served.retain(((at, _)) => @misfits.has(at))
+    served.retain(((at, _)) => @refused.has(at))
     if served.is_empty() { break }
 
     changed = @give_way(served.flat_map(((_, inner)) => copy inner), 1 << power)
@@ -97,7 +113,7 @@ fn Trial.make_room(edit self) -> Bool {
 }
 
 // Has these records, and all that are inside them, packed and aligned to no more than `ceiling`.
-// Returns those whose limits changed.
+// Returns those whose limits changed. They all have layouts, or their holders would be waiting.
 fn Trial.give_way(edit self, take records: List<Size>, ceiling: Alignment) -> List<Size> {
   var changed = List<Size>()
   while records.pop() is some(at) {
@@ -106,7 +122,7 @@ fn Trial.give_way(edit self, take records: List<Size>, ceiling: Alignment) -> Li
     records.append(held_by(@declarations.records[at].fields))
 
     limit = Limit { most_align: min(@limits[at].most_align, ceiling), is_cramped: true }
-    is_too_aligned = @layouts[at].align > max(ceiling, @declared[at].align)
+    is_too_aligned = @layout_of(at).align > max(ceiling, @declared[at].align)
     if limit != @limits[at] and (is_too_aligned or not @limits[at].is_cramped) {
       @limits[at] = limit
       changed.push(at)
@@ -122,39 +138,56 @@ fn Trial.lay_out_again(edit self, take changed: List<Size>) {
   var stale = Heap.of(changed, (a, b) => a < b)
   while stale.pop((a, b) => a < b) is some(at) {
     if stale.peek() == at { continue }
-    had_layout = @has_layout[at]
+    had_layout = @has_layout(at)
     @lay_out(at)
-    if not had_layout and not @has_layout[at] { continue }
+    if not had_layout and not @has_layout(at) { continue }
     for holder in @holders[at] { stale.push(holder, (a, b) => a < b) }
   }
 }
 
+// Only this changes an outcome, so it keeps `awaited` and `refused` in step.
 fn Trial.lay_out(edit self, at: Size) {
-  @has_layout[at] = false
+  had_layout = @has_layout(at)
+  @outcomes[at] = @attempt(at) catch misfit { Outcome.refused(misfit) }
   @ceilings[at] = none
-  _ = @misfits.swap_remove(at)
-  for field in @declarations.records[at].fields {
-    if field.element is :record(held) and not @has_layout[held] { return }
+  if @outcomes[at] is :refused(_) { @refused.add(at) } else { @refused.swap_remove(at) }
+  if @has_layout(at) == had_layout { return }
+  for holder in @holders[at] {
+    @awaited[holder] += if had_layout { 1 } else { -1 }
+  }
+}
+
+fn Trial.attempt(self, at: Size) -> Outcome fails Misfit {
+  if @awaited[at] > 0 { return :waiting }
+
+  record = @declarations.records[at]
+  job = Job {
+    encoding: @declarations.encoding,
+    record,
+    declared: @declared[at],
+    members: members_by(record, inner => members.shape_of(@layout_of(inner))),
+    limit: @limits[at],
   }
 
-  inner = @layouts[..at]
-  repaired = repair.next_job(@declarations, @declared, inner, @limits[at]).repair() catch misfit {
-    @misfits[at] = misfit
-    return
-  }
-
-  @layouts[at] = repaired
-  @has_layout[at] = true
+  :fits(job.repair())
 }
 
 fn Trial.note_furthest(edit self) {
-  first = @misfits.entry_list().min_by(entry => entry.key) else {
-    @furthest = none
-    return
-  }
+  first = @refused.keys().min() else return
+  if @furthest is some(known) and known.record >= first { return }
+  @furthest = Refusal { record: first, reason: :misfit(@misfit_of(first)) }
+}
 
-  if @furthest is some(known) and known.record >= first.key { return }
-  @furthest = Refusal { record: first.key, reason: :misfit(first.value) }
+fn Trial.has_layout(self, at: Size) -> Bool { @outcomes[at] is :fits(_) }
+
+fn Trial.layout_of(self, at: Size) -> read Layout {
+  :fits(laid_out) = @outcomes[at] else panic("the record has a layout")
+  laid_out
+}
+
+fn Trial.misfit_of(self, at: Size) -> Misfit {
+  :refused(misfit) = @outcomes[at] else panic("the record is refused")
+  misfit
 }
 
 // Returns the records that a refused one holds in the way of its pins. A field that's after all of

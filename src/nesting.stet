@@ -23,15 +23,12 @@ pub fn holders_of(records: [Record]) -> List<List<Size>> {
 
 // Returns whether each record is marked, or is tied to one that is. Two records are tied if one
 // holds the other, or if both are tied to a third.
-pub fn tied_to(records: [Record], is_marked: [Bool]) -> List<Bool> {
+pub fn tied_to(records: [Record], holders: [List<Size>], is_marked: [Bool]) -> List<Bool> {
   var is_tied = List.filled(records.size, false), waiting = List<Size>()
   for at in 0..records.size {
     if is_marked[at] { waiting.push(at) }
   }
 
-  if waiting.is_empty() { return is_tied }  // This only saves finding the holders.
-
-  holders = holders_of(records)
   while waiting.pop() is some(at) {
     if is_tied[at] { continue }
     is_tied[at] = true

@@ -9,7 +9,7 @@ import ./limits { Limit }
 import ./members { members_of }
 import ./records { Declarations, Record }
 import ./refusal { Refusal }
-import ./repair
+import ./repair { Job }
 import ./rules
 
 // Each list has an item for each record.
@@ -146,7 +146,7 @@ fn repair_next(
 
   spec record = declarations.records[at]
   prove rules.is_as_declared(record, declared[at], declared[..at])
-  job = repair.next_job(declarations, declared, layouts, limit)
+  job = next_job(declarations, declared, layouts, limit)
   prove job.is_well_formed()
   prove every number, field in record.fields {
     if rules.keeps_shape(field.element, declared, layouts) {
@@ -166,4 +166,17 @@ fn repair_next(
     costs,
   )
   (laid_out, costs)
+}
+
+// Returns the job of repairing the record that comes after those in `layouts`.
+fn next_job(declarations: Declarations, declared: [Layout], layouts: [Layout], limit: Limit) -> Job
+    fails Misfit {
+  at = layouts.size
+  Job {
+    encoding: declarations.encoding,
+    record: declarations.records[at],
+    declared: declared[at],
+    members: members_of(declarations.records[at], layouts),
+    limit,
+  }
 }

@@ -3,10 +3,9 @@ import ./bounds { Alignment, Encoding, address_space }
 import ./exposure
 import ./layout { Layout, Member, Misfit, Slot }
 import ./limits { Limit }
-import ./members { members_of }
 import ./orders
 import ./packing
-import ./records { Declarations, Record }
+import ./records { Record }
 import ./rules
 
 // One record to repair.
@@ -16,23 +15,6 @@ pub data Job {
   declared: read Layout,
   members: List<Member>,  // In the order declared, with the repaired sizes of any inner records.
   limit: Limit,
-}
-
-// Returns the job of repairing the record that comes after those in `layouts`.
-pub fn next_job(
-  declarations: Declarations,
-  declared: [Layout],
-  layouts: [Layout],
-  limit: Limit,
-) -> Job fails Misfit {
-  at = layouts.size
-  Job {
-    encoding: declarations.encoding,
-    record: declarations.records[at],
-    declared: declared[at],
-    members: members_of(declarations.records[at], layouts),
-    limit,
-  }
 }
 
 pub spec fn Job.is_well_formed(self) -> Bool {
