@@ -115,6 +115,14 @@ pub fn exposes(file: Declarations, layouts: [Sketch], record: Size) -> Bool {
   false
 }
 
+// Expects that no record's layout breaks a rule or exposes anything.
+pub fn expect_sound(file: Declarations, layouts: [Sketch]) {
+  for at in 0..layouts.size {
+    expect fault(file, layouts, at) == none
+    expect not exposes(file, layouts, at)
+  }
+}
+
 // Names some padding that could be taken out, if the record would be just as safe without it.
 pub fn needless_padding(file: Declarations, layouts: [Sketch], at: Size) -> Text? {
   (fields, laid_out) = (file.records[at].fields[..], layouts[at])

@@ -3,19 +3,14 @@
 import random
 import ./audit
 import ./bounds
-import ./parser
+import ./helpers { declare, parse, repair, repair_or_none, sketch_repair }
 import ./plan { Repairs }
 import ./records { Field, Record }
 import ./samples
 import ./search
 
-fn repair(file: Declarations, cap: Alignment = bounds.address_space) -> Repairs? {
-  some(plan.repaired(file, plan.as_declared(file), cap)) catch _ { none }
-}
-
 fn aligns_in(records: Str, cap: Alignment) -> List<Int> {
-  file = parser.parse("bounds mantissa 8; {records}")
-  plan.repaired(file, plan.as_declared(file), cap).layouts.map(laid_out => Int(laid_out.align))
+  repair(declare(records), cap).layouts.map(laid_out => Int(laid_out.align))
 }
 
 fn drawn(seed: Int) -> Declarations {
@@ -35,7 +30,9 @@ fn repair_pinned(take file: Declarations, is_pinned: [Bool], pin: Alignment) -> 
     file.records.push(Record { name: "Holder{at}", fields: [held] })
   }
 
-  var repairs = try repair(file)
+  // A pin that's off a record's declared alignment is bad input, where a cap is a refusal.
+  _ = plan.as_declared(file) catch _ { return none }
+  var repairs = try repair_or_none(file)
   repairs.layouts.truncate(is_pinned.size)
   repairs.costs.truncate(is_pinned.size)
   repairs
@@ -70,7 +67,7 @@ fn tied_to(file: Declarations, record: Size) -> List<Size> {
 }
 
 fn modeled_group(file: Declarations, cap: Alignment) -> Repairs? {
-  if repair(file) is some(free)
+  if repair_or_none(file) is some(free)
       and repair_pinned(file, free.layouts.map(one => one.align > cap), cap) is some(pinned)
       and pinned.layouts.all(one => one.align <= cap) {
     return pinned
@@ -83,11 +80,11 @@ test "records above the cap get the layouts and the costs that they would if the
   cap = each(1, 2, 4, 8, 16)
   var changed = 0
   for seed in 0..4000 {
-    expect repair(with_ring(seed), cap) == modeled(with_ring(seed), cap)
+    expect repair_or_none(with_ring(seed), cap) == modeled(with_ring(seed), cap)
     file = drawn(seed)
-    capped = repair(file, cap)
+    capped = repair_or_none(file, cap)
     expect capped == modeled(file, cap)
-    if capped is not none and capped != repair(file) { changed += 1 }
+    if capped is not none and capped != repair_or_none(file) { changed += 1 }
   }
 
   expect changed > 100
@@ -98,7 +95,7 @@ test "records above the cap get the layouts and the costs that they would if the
 fn with_ring(seed: Int) -> Declarations {
   var rng = random.new(u64(seed))
   (big, pad) = (1 + rng.below(70), 1 + rng.below(30))
-  parser.parse("""
+  parse("""
     bounds mantissa {2 + rng.below(4)};
     record Key ordered \{ a: u8; big: u8[{big}] protected; b: u8; pad {pad}; }
     record Tight ordered \{
@@ -137,11 +134,11 @@ test "records get the layouts and costs that they would without those that aren'
     }
   })
 
-  repaired = files.filter(file => repair(file, cap) is not none)
+  repaired = files.filter(file => repair_or_none(file, cap) is not none)
   expect repaired.size > 1000
   for _, parts in repaired.group_by(file => (file.encoding.mantissa, file.encoding.step)) {
     (whole, positions) = shuffled(parts)
-    together = repair(whole, cap) else panic("each part has a repair")
+    together = repair(whole, cap)
     for at, part in parts {
       expect repair(part, cap) == Repairs {
         layouts: positions[at].map(record => copy together.layouts[record]),
@@ -156,14 +153,12 @@ test "a capped repair is safe and within the cap, and aligns none of the drawn r
   var repairs = 0
   for seed in 0..3000 {
     file = drawn(seed)
-    capped = repair(file, cap) else continue
-    layouts = audit.sketches(capped.layouts)
-    free = repair(file)
+    layouts = sketch_repair(file, cap) catch _ { continue }
+    audit.expect_sound(file, layouts)
+    free = repair_or_none(file)
     repairs += 1
     for at, sketch in layouts {
       expect sketch.align <= cap
-      expect audit.fault(file, layouts, at) == none
-      expect not audit.exposes(file, layouts, at)
       if free is some(uncapped) { expect sketch.align <= uncapped.layouts[at].align }
     }
   }
@@ -177,9 +172,9 @@ test "a single record is refused just when the search finds no safe layout withi
   for seed in 0..3000 {
     var file = samples.declarations(u64(seed), has_pins: true, scale: samples.tiny_padded)
     file.records.truncate(1)
-    is_refused = repair(file, cap) is none
+    is_refused = repair_or_none(file, cap) is none
     expect is_refused == search.safe_shapes(file, [], 0).all(shape => shape.align > cap)
-    if is_refused and repair(file) is not none { refusals += 1 }
+    if is_refused and repair_or_none(file) is not none { refusals += 1 }
   }
 
   expect refusals > 100
@@ -224,14 +219,14 @@ test "a record that only rises above the cap once others are capped is capped to
 
 // While it's half repaired, Outer is smallest when it's aligned to more than 16.
 test "a cap that the repair already meets moves no cost" {
-  file = parser.parse(`
+  file = parse(`
     bounds mantissa 2 step 2;
     record Inner { a: u16 at 8; b: u32[4] protected; }
     record Outer {
       pad 5; a: u8[9] protected; b: Inner; c: Inner[2] protected at 48; d: u8[18] protected;
     }
     `)
-  free = repair(file) else panic("the file has a repair")
+  free = repair(file)
   expect repair(file, 16) == free
   expect repair_pinned(file, [true, true], 16)?.costs != free.costs
 }

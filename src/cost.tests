@@ -1,16 +1,15 @@
 import ./audit { Sketch }
+import ./helpers { declare, repair }
 import ./limits
 import ./members
-import ./parser
 import ./plan
 import ./records { Declarations }
 import ./samples
 import ./search
 
 // Returns the last record's costs, as pairs of own and inner.
-fn costs_in(text: Str) -> List<(Int, Int)> {
-  file = parser.parse("bounds mantissa 8; {text}")
-  costs = plan.repaired(file, plan.as_declared(file)).costs
+fn costs_in(records: Str) -> List<(Int, Int)> {
+  costs = repair(declare(records)).costs
   costs[costs.size - 1].map(cost => (Int(cost.own), Int(cost.inner)))
 }
 
@@ -64,7 +63,7 @@ test "costs add up to the growth, and a field that was exact has no cost or padd
   for seed in 0..2000 {
     file = samples.declarations(u64(seed), has_pins: seed % 2 == 0, scale)
     declared = plan.as_declared(file)
-    repairs = plan.repaired(file, declared) catch _ { continue }
+    repairs = repair(file) catch _ { continue }
     for at, costs in repairs.costs {
       expect costs.sum(cost => cost.own + cost.inner)
         == max(0, repairs.layouts[at].size - declared[at].size)
@@ -94,7 +93,7 @@ test "an exposed field pays what protecting it adds to the smallest safe layout"
     var file = samples.declarations(u64(seed), has_pins: seed % 2 == 0, scale)
     file.records.truncate(1)
     file.records[0].is_ordered = is_ordered
-    costs = plan.repaired(file, plan.as_declared(file)).costs[0] catch _ { continue }
+    costs = repair(file).costs[0] catch _ { continue }
     declared = audit.as_in_c(file)
 
     // This starts with only the fields protected that expose nothing, and then adds the rest.
@@ -158,7 +157,7 @@ test "each inner record pays what it adds, even where it leaves its holder with 
   for seed in 0..30_000 {
     file = samples.one_holder(u64(seed))
     last = file.records.size - 1
-    repairs = plan.repaired(file, plan.as_declared(file)) catch _ { continue }
+    repairs = repair(file) catch _ { continue }
     steps = steps_of(file, audit.sketches(repairs.layouts))
 
     var expected = List.filled(file.records[last].fields.size, Cost {})
@@ -193,7 +192,7 @@ test "each change to a record of up to ten fields pays what it adds, with any pi
     file = samples.crowded(u64(seed), field_count)
     (declared, last) = (plan.as_declared(file), file.records.size - 1)
     cap = if is_capped { declared[last].align << (seed % 2) } else { bounds.address_space }
-    repairs = plan.repaired(file, declared, cap) catch _ { continue }
+    repairs = repair(file, cap) catch _ { continue }
     if repairs.layouts[last].size <= declared[last].size { continue }
 
     steps = steps_of(file, audit.sketches(repairs.layouts), cap)
@@ -216,7 +215,7 @@ test "adding slots up gives the same sizes as arranging them" {
   for seed in 0..2000 {
     file = samples.declarations(u64(seed), has_pins: false)
     declared = plan.as_declared(file)
-    layouts = plan.repaired(file, declared).layouts
+    layouts = repair(file).layouts
     for at, record in file.records {
       job = Job {
         encoding: file.encoding,

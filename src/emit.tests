@@ -1,6 +1,7 @@
 // These tests run the real main on a simulated machine.
 import server/scenarios { CommandResult, run_command }
 import ./audit { Sketch }
+import ./helpers { parse }
 import ./main
 import ./printout { Section }
 import ./samples
@@ -285,7 +286,7 @@ test "an untidy file is emitted as the model says, and declares what was reporte
       }
 
       expect_emitted(written.text, expected)
-      expect_declares(parser.parse(expected), drawn, sections)
+      expect_declares(parse(expected), drawn, sections)
     }
   })
 

@@ -1,8 +1,8 @@
-import ./parser
+import ./helpers { declare }
 import ./plan
 
 fn exposures_in(fields: Str, align: Int = 1) -> List<Exposure> {
-  declarations = parser.parse("bounds mantissa 8; record A align {align} \{ {fields} }")
+  declarations = declare("record A align {align} \{ {fields} }")
   find_all(declarations.encoding, plan.as_declared(declarations)[0])
 }
 

@@ -1,5 +1,5 @@
 import ./audit { Sketch }
-import ./parser
+import ./helpers { declare, parse, repair, repair_or_none, shapes_in, sketch_repair }
 import ./plan
 import ./records { Field }
 import ./samples
@@ -12,71 +12,50 @@ const tight = `
   record R1 ordered { f0: u16; f1: R0; f2: u16[2] at 38; }
   `
 
-fn repair(file: Declarations) -> List<Sketch> {
-  audit.sketches(plan.repaired(file, plan.as_declared(file)).layouts)
-}
-
-// Returns each record's size and alignment.
-fn shapes_in(text: Str) -> List<(Int, Int)> {
-  repair(parser.parse(text)).map(sketch => (sketch.size, sketch.align))
-}
-
-// Whether the file is repaired. If it is, the repair has to pass the audit.
-fn is_repaired(file: Declarations) -> Bool {
-  layouts = repair(file) catch _ { return false }
-  for at in 0..layouts.size {
-    expect audit.fault(file, layouts, at) == none
-    expect not audit.exposes(file, layouts, at)
-  }
-
-  true
-}
-
 test "an inner record is aligned less where that makes room before a pin" {
-  expect shapes_in(tight) == [(32, 4), (44, 4)]
-  expect is_repaired(parser.parse(tight))
+  expect shapes_in(parse(tight)) == [(32, 4), (44, 4)]
+  audit.expect_sound(parse(tight), sketch_repair(parse(tight)))
 }
 
 test "an inner record that didn't grow is reordered where that makes room before a pin" {
-  inner = `bounds mantissa 8; record A { a: u8; big: u8[1001] protected; b: u64; c: u8; }`
+  inner = `record A { a: u8; big: u8[1001] protected; b: u64; c: u8; }`
   holder = `record B ordered { big: u8[1001] protected; x: u8[7]; a: A; y: u8 at 2032; }`
-  expect shapes_in(inner) == [(1024, 8)]
-  expect shapes_in(inner + holder) == [(1016, 8), (2040, 8)]
+  expect shapes_in(declare(inner)) == [(1024, 8)]
+  expect shapes_in(declare(inner + holder)) == [(1016, 8), (2040, 8)]
 }
 
 test "a file isn't refused because a small inner record was packed badly" {
-  file = parser.parse(`
-    bounds mantissa 8;
+  file = declare(`
     record A { a: u8 at 0; big: u8[1000] protected; b: u8[7]; }
     record B { a: A at 0; b: u8 at 1008; }
     `)
-  expect is_repaired(file)
+  audit.expect_sound(file, sketch_repair(file))
 }
 
 test "a file isn't refused because an inner record of seven fields was packed badly" {
-  file = parser.parse(`
-    bounds mantissa 8;
+  file = declare(`
     record A { a: u8 at 0; big: u8[1000] protected; b: u8[7]; c: u32; d: u32; e: u32; f: u32; }
     record B { a: A at 0; b: u8 at 1024; }
     `)
-  expect search.has_repair(file) and is_repaired(file)
+  expect search.has_repair(file)
+  audit.expect_sound(file, sketch_repair(file))
 }
 
 // README.md gives this example. Q has to be aligned to 4, and P can't be aligned less than 8.
 test "a file can still be refused because only some of its inner records can be aligned less" {
-  file = parser.parse(`
+  file = parse(`
     bounds mantissa 2 step 3;
     record P { key: u8[8] protected at 0; }
     record Q { key: u8[17] protected at 9; }
     record R ordered { p: P; tag: u16; q: Q; end: u16 at 46; }
     `)
-  expect search.has_repair(file) and not is_repaired(file)
+  expect search.has_repair(file) and repair_or_none(file) is none
 }
 
 test "a record that holds no others is refused if a holder's pin keeps it from being aligned" {
-  inner = `bounds mantissa 8; record A { big: u8[1000] protected at 0; }`
-  expect shapes_in(inner) == [(1000, 4)]
-  expect shapes_in(inner + `record B { a: A at 1; }`) fails Refusal {
+  inner = `record A { big: u8[1000] protected at 0; }`
+  expect shapes_in(declare(inner)) == [(1000, 4)]
+  expect shapes_in(declare(inner + `record B { a: A at 1; }`)) fails Refusal {
     record: 0,
     reason: :misfit(:pin_too_early(_, 0, 3)),
   }
@@ -87,51 +66,48 @@ test "records that aren't in the way keep their alignment" {
     record Free { f0: u8[17] protected at 9; }
     record Holder { f0: R0 at 0; f1: u8 at 32; f2: Free; }
     `
-  expect shapes_in("{tight} {others}")[2] == (32, 8)
+  expect shapes_in(parse("{tight} {others}"))[2] == (32, 8)
 }
 
 test "a record after the last pin still gives way to a pin further out, or in another holder" {
   records = `
-    bounds mantissa 8;
     record Msg { id: u32 at 0; body: u8[2001] protected at 8; }
     record Log { id: u32 at 0; text: u8[2001] protected at 8; }
     record Frame ordered { tag: u32; msg: Msg; crc: u32 at 2020; log: Log; }
     `
-  expect shapes_in(records)[1] == (2016, 8)
+  expect shapes_in(declare(records))[1] == (2016, 8)
 
   holder = each(
     `record Wire ordered { tag: u32; frame: Frame; end: u8 at 4044; }`,
     `record Disk ordered { tag: u32; log: Log; end: u8 at 2020; }`,
   )
-  expect shapes_in(records + holder)[1] == (2016, 4)
+  expect shapes_in(declare(records + holder))[1] == (2016, 4)
 }
 
 // Frame loses its pad once it's repaired, and only its declared size would overrun `end`.
 test "no record gives way to a pin further out that the repair meets" {
   records = `
-    bounds mantissa 8;
     record Msg { id: u32 at 0; body: u8[2001] protected at 8; }
     record Log { text: u8[64000] protected; }
     record Frame ordered { tag: u32; msg: Msg; crc: u32 at 2020; log: Log; pad 1000; }
     record Key { big: u8[2001] protected; }
     `
   wire = `record Wire ordered { key: Key; frame: Frame; end: u8 at 69028; }`
-  expect shapes_in(records + wire)[..4] == shapes_in(records)
+  expect shapes_in(declare(records + wire))[..4] == shapes_in(declare(records))
 }
 
 test "the records in an ordered one give way to the end of the address space" {
-  expect shapes_in(`
-    bounds mantissa 8;
+  expect shapes_in(declare(`
     record A { a: u8; big: u8[1001] protected; b: u64; c: u8; }
     record Key { big: u8[1001] protected; }
     record All ordered { all: A[0x3fffffffff]; key: Key; rest: u8[23]; }
-    `)[0]
+    `))[0]
     == (1016, 8)
 }
 
 test "a refusal names the record that has no repair, and not an earlier one that has" {
   hopeless = `record R2 ordered { f0: u8; f1: R0; f2: u8 at 27; }`
-  expect shapes_in("{tight} {hopeless}") fails Refusal { record: 2, .. }
+  expect shapes_in(parse("{tight} {hopeless}")) fails Refusal { record: 2, .. }
 }
 
 test "a record that holds a small one is refused just when the search finds no safe layout" {
@@ -145,9 +121,15 @@ test "a record that holds a small one is refused just when the search finds no s
     inner = audit.as_in_c(file)[0]
     for slack in 0..24 {
       with_holder = held(file, inner, seed, slack)
-      is_found = is_repaired(with_holder)
-      expect is_found == search.has_repair(with_holder)
-      if not is_found { refusals += 1 } else if is_tightened(with_holder) { rescues += 1 }
+      layouts = sketch_repair(with_holder) catch _ {
+        expect not search.has_repair(with_holder)
+        refusals += 1
+        continue
+      }
+
+      expect search.has_repair(with_holder)
+      audit.expect_sound(with_holder, layouts)
+      if is_tightened(with_holder) { rescues += 1 }
     }
   }
 
@@ -192,14 +174,14 @@ fn tail_for(file: Declarations, seed: Int) -> (Record, plan.Repairs) {
   }
 
   alone = Declarations { ..file, records: [Record { name: "Tail", fields: [text] }] }
-  (alone.records[0], plan.repaired(alone, plan.as_declared(alone)))
+  (alone.records[0], repair(alone))
 }
 
 test "a field after an ordered record's last pin changes nothing but that record" {
   var tight_files = 0
   for seed in 0..10_000 {
     file = samples.tight_pins(u64(seed))
-    before = plan.repaired(file, plan.as_declared(file)) catch _ { continue }
+    before = repair(file) catch _ { continue }
     if is_tightened(file) { tight_files += 1 }
 
     // Nothing holds the last record, so there's no pin further out.
@@ -209,7 +191,7 @@ test "a field after an ordered record's last pin changes nothing but that record
     longer.records.insert(last, tail)
     longer.records[last + 1].fields.push(Field { name: "tail", element: :record(last) })
 
-    after = plan.repaired(longer, plan.as_declared(longer))
+    after = repair(longer)
     expect after.layouts[..=last] == copy before.layouts[..last] + alone.layouts
     expect after.costs[..=last] == copy before.costs[..last] + alone.costs
   }
@@ -236,9 +218,9 @@ test "a pin further out changes no record, if the repair meets it anyway" {
   var tight_files = 0
   for seed in 0..10_000 {
     file = samples.tight_pins(u64(seed))
-    before = repair(file) catch _ { continue }
+    before = sketch_repair(file) catch _ { continue }
     if is_tightened(file) { tight_files += 1 }
-    expect repair(with_outer_pin(file, before))[..before.size] == before
+    expect sketch_repair(with_outer_pin(file, before))[..before.size] == before
   }
 
   expect tight_files > 400
@@ -250,7 +232,7 @@ test "a record is made its smallest for a pin further out, whatever has to give 
     var file = samples.tight_pins(u64(seed))
     file.records.push(samples.wasteful(u64(seed)))
     head = file.records.size - 1
-    var layouts = repair(file) catch _ { continue }
+    var layouts = sketch_repair(file) catch _ { continue }
     if layouts[head] == audit.as_in_c(file)[head] or not is_tightened(file) { continue }
 
     // Of two that are equally small, this takes the one that's aligned further.
@@ -262,7 +244,7 @@ test "a record is made its smallest for a pin further out, whatever has to give 
     if cramped == roomy { continue }
 
     rescues += 1
-    expect Sketch { ..repair(cramped)[head], places: [] } == smallest
+    expect Sketch { ..sketch_repair(cramped)[head], places: [] } == smallest
   }
 
   expect rescues > 100

@@ -17,11 +17,7 @@ pub data Outline {
   has_align: Bool,       // This is true even for `align 1`.
 }
 
-pub fn parse(text: Str) -> Declarations {
-  parse_and_outline(text, _ => {})
-}
-
-// Passes on each record's outline in turn.
+// Returns the declarations, and passes on each record's outline in turn.
 pub fn parse_and_outline(text: Str, note: fn(Outline)) -> Declarations {
   // The scanner only ends a line at LF, so a comment would run on past a lone CR. Each ending keeps
   // its length, so that offsets in `source` are right for the text too.

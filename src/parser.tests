@@ -1,3 +1,4 @@
+import ./helpers { eight_bit_bounds, parse }
 import ./samples
 
 fn error_in(text: Str) -> Text {
@@ -6,7 +7,7 @@ fn error_in(text: Str) -> Text {
 }
 
 // The records start on line 2.
-fn error_in_records(text: Str) -> Text { error_in("bounds mantissa 8;\n{text}") }
+fn error_in_records(text: Str) -> Text { error_in("{eight_bit_bounds}\n{text}") }
 
 test "every part of the format" {
   text = `

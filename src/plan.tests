@@ -1,11 +1,9 @@
 import ./audit
 import ./exposure
-import ./parser
+import ./helpers { declare, repair, repair_or_none, sketch_repair }
 import ./records { Field }
 import ./samples
 import ./search
-
-fn declare(records: Str) -> Declarations { parser.parse("bounds mantissa 8; {records}") }
 
 test "each scalar has the size and alignment that its name says" {
   (name, size) = each(
@@ -44,17 +42,14 @@ test "a repair breaks no rule, in any element at any address" {
   var repairs = 0
   for seed in 0..2000 {
     file = samples.declarations(u64(seed), has_pins: seed % 2 == 0, scale)
-    layouts = audit.sketches(repaired(file, as_declared(file)).layouts) catch refused {
+    layouts = sketch_repair(file) catch refused {
       expect refused.reason is :misfit(:pin_too_early(_, _, _))
       expect seed % 2 == 0  // Only pins can stand in the way.
       continue
     }
 
     repairs += 1
-    for at in 0..layouts.size {
-      expect audit.fault(file, layouts, at) == none
-      expect not audit.exposes(file, layouts, at)
-    }
+    audit.expect_sound(file, layouts)
   }
 
   expect repairs > 1400
@@ -80,7 +75,7 @@ test "exposures are found just when the audit finds them, and nothing else is re
 test "no field could be any earlier, and no record any shorter, and still be safe" {
   for seed in 0..4000 {
     file = samples.declarations(u64(seed), has_pins: seed % 2 == 0, scale: samples.tiny)
-    layouts = audit.sketches(repaired(file, as_declared(file)).layouts) catch _ { continue }
+    layouts = sketch_repair(file) catch _ { continue }
     for at in 0..layouts.size { expect audit.needless_padding(file, layouts, at) == none }
   }
 }
@@ -90,7 +85,7 @@ test "a record keeps all of its pads if it has nothing to repair, and otherwise 
   for seed in 0..4000 {
     file = samples.declarations(u64(seed), has_pins: seed % 2 == 0, scale: samples.tiny_padded)
     declared = audit.as_in_c(file)
-    layouts = audit.sketches(repaired(file, as_declared(file)).layouts) catch _ { continue }
+    layouts = sketch_repair(file) catch _ { continue }
     for at, record in file.records {
       has_pads = record.pad_at_end > 0 or record.fields.any(field => field.pad_before > 0)
       if search.needs_no_repair(file, declared, layouts[..at]) {
@@ -124,9 +119,12 @@ test "protecting a field that's exact at any address changes no offset and no co
 
     if bare == file { continue }
     compared += 1
-    expect is_refused(file) == is_refused(bare)
-    with_protection = repaired(file, declared) catch _ { continue }
-    without = repaired(bare, as_declared(bare))
+    with_protection = repair(file) catch _ {
+      expect repair_or_none(bare) is none
+      continue
+    }
+
+    without = repair(bare)
     expect audit.sketches(with_protection.layouts) == audit.sketches(without.layouts)
     expect with_protection.costs == without.costs
   }
@@ -140,7 +138,7 @@ test "a record that may be reordered is refused only if its pinned fields alone 
     var file = samples.declarations(u64(seed), has_pins: true)
     file.records.truncate(1)
     file.records[0].is_ordered = false
-    _ = repaired(file, as_declared(file)) catch _ {
+    _ = repair(file) catch _ {
       refusals += 1
       file.records[0].fields.retain(field => field.pin is not none)
       file.records[0].align = 1 << 20
@@ -159,17 +157,12 @@ test "a single record is refused just when the search finds no safe layout, orde
     var file = samples.declarations(u64(seed), has_pins: true, scale)
     file.records.truncate(1)
     file.records[0].is_ordered = is_ordered
-    if is_refused(file) { refusals += 1 }
-    expect is_refused(file) == not search.has_repair(file)
+    is_refused = repair_or_none(file) is none
+    if is_refused { refusals += 1 }
+    expect is_refused == not search.has_repair(file)
   }
 
   expect refusals > 20
-}
-
-fn is_refused(file: Declarations) -> Bool {
-  declared = as_declared(file)
-  _ = repaired(file, declared) catch _ { return true }
-  false
 }
 
 data Huge { power: bounds.Mantissa, less: u8, is_protected: Bool, pin: bounds.Offset? }
@@ -195,7 +188,8 @@ test "sizes up to the whole address space are repaired or refused" (
     records: [Record { name: "A", fields, is_ordered }, Record { name: "B", fields: [holder] }],
   }
 
-  repairs = repaired(file, as_declared(file)) catch _ { return }
+  _ = as_declared(file) catch _ { return }
+  repairs = repair(file) catch _ { return }
   expect repairs.layouts.all(laid_out => exposure.find_all(encoding, laid_out).is_empty())
   layouts = audit.sketches(repairs.layouts)
   expect audit.fault(file, layouts, 0) == none and audit.fault(file, layouts, 1) == none
@@ -210,7 +204,7 @@ test "a small record grows no more than it has to, in any order and at any align
     last = file.records.size - 1  // Nothing holds this one, so any alignment will do.
     file.records[last].is_ordered = is_ordered
     declared = as_declared(file)
-    layouts = audit.sketches(repaired(file, declared).layouts) catch _ { continue }
+    layouts = sketch_repair(file) catch _ { continue }
     if layouts[last].size <= declared[last].size { continue }
     grown += 1
     expect layouts[last].size == search.least_size(file, layouts, last)
@@ -228,7 +222,7 @@ test "a record of up to ten fields grows no more than it has to, with any pins o
     file = samples.crowded(u64(seed), field_count)
     (declared, last) = (as_declared(file), file.records.size - 1)
     cap = if is_capped { declared[last].align << (seed % 2) } else { address_space }
-    layouts = audit.sketches(repaired(file, declared, cap).layouts) catch _ { continue }
+    layouts = sketch_repair(file, cap) catch _ { continue }
     if layouts[last].size <= declared[last].size { continue }
     grown += 1
     expect layouts[last].size == search.least_size(file, layouts, last, cap)
@@ -241,8 +235,7 @@ test "the layouts that are found without costs are the plan's, and so are the re
   cap = each(1, 2, 4, address_space)
   for seed in 0..3000 {
     file = samples.nested(u64(seed))
-    declared = as_declared(file)
-    planned = some(repaired(file, declared, cap).layouts) catch _ { none }
-    expect (some(repaired_layouts(file, declared, cap)) catch _ { none }) == planned
+    found = some(repaired_layouts(file, as_declared(file), cap)) catch _ { none }
+    expect found == repair_or_none(file, cap)?.layouts
   }
 }

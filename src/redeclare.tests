@@ -1,5 +1,5 @@
 import ./audit { Place, Sketch }
-import ./parser
+import ./helpers { declare, sketch_repair }
 import ./plan
 import ./samples
 
@@ -7,8 +7,6 @@ fn redeclared(file: Declarations) -> Declarations {
   declared = plan.as_declared(file)
   all(file, declared, plan.repaired(file, declared).layouts)
 }
-
-fn declare(records: Str) -> Declarations { parser.parse("bounds mantissa 8; {records}") }
 
 test "a pad is the whole gap, and is only there if what follows would come too early" {
   (before, after) = each(
@@ -31,9 +29,9 @@ test "the new declarations give the repaired layouts, and need no repair themsel
   var rewritten_files = 0
   for seed in 0..2000 {
     file = samples.declarations(u64(seed), has_pins: seed % 2 == 0, scale)
-    repaired = plan.repaired(file, plan.as_declared(file)).layouts catch _ { continue }
+    repaired = sketch_repair(file) catch _ { continue }
     new_file = redeclared(file)
-    expect audit.as_in_c(new_file) == audit.sketches(repaired).map(sketch => renumbered(sketch))
+    expect audit.as_in_c(new_file) == repaired.map(sketch => renumbered(sketch))
     expect redeclared(new_file) == new_file
     if new_file != file { rewritten_files += 1 }
   }

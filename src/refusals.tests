@@ -3,8 +3,8 @@
 import server/scenarios { CommandResult, run_command }
 import ./audit
 import ./bounds { Alignment, address_space }
+import ./helpers { repair }
 import ./main
-import ./plan
 import ./records { Declarations, Field }
 import ./refusal { Refusal }
 import ./samples
@@ -45,7 +45,7 @@ pub fn expected(
 fn holds_on(file: Declarations, refused: Size, cap: Alignment = address_space) -> List<Hold>? {
   kept = inside(file, refused)
   alone = samples.only(file, kept)
-  repairs = plan.repaired(alone, plan.as_declared(alone), cap) catch _ { return none }
+  repairs = repair(alone, cap) catch _ { return none }
   var holds = List<Hold>()
   for holder, record in file.records {
     if kept.has(holder) { continue }
@@ -110,7 +110,7 @@ test "a refusal names just the outside pin and the record that the model does" w
   scenarios.run(main.main, autostart: false, () => {
     for seed in 0..10_000 {
       file = samples.nested(u64(seed))
-      _ = plan.repaired(file, plan.as_declared(file)) catch refused {
+      _ = repair(file) catch refused {
         expect run_command("", input: samples.source(file)) == expected(file, refused)
         for kind in kinds_of(file, refused.record) { seen.increment(kind) }
       }
@@ -125,7 +125,7 @@ test "a refusal under a cap names just the outside pin that the model does" with
   scenarios.run(main.main, autostart: false, () => {
     for seed in 0..6000 {
       (file, cap) = (samples.nested(u64(seed)), 1 << (seed % 3))
-      _ = plan.repaired(file, plan.as_declared(file), cap) catch refused {
+      _ = repair(file, cap) catch refused {
         outcome = run_command("--max-align {cap}", input: samples.source(file))
         expect outcome == expected(file, refused, cap)
         if outcome != expected(file, refused) { other_words += 1 }

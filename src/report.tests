@@ -2,8 +2,8 @@
 import server/scenarios { CommandResult, run_command }
 import ./audit { Place, Sketch }
 import ./cost { Cost }
+import ./helpers { repair }
 import ./main
-import ./plan
 import ./printout { Row, Section }
 import ./refusals
 import ./samples
@@ -37,7 +37,7 @@ test "the printed layouts break no rule, and all that's said of them is true" wi
     for seed in 0..1000 {
       file = samples.declarations(u64(seed), has_pins: seed % 2 == 0, scale)
       outcome = run_command("", input: samples.source(file))
-      planned = plan.repaired(file, plan.as_declared(file)) catch refused {
+      planned = repair(file) catch refused {
         expect outcome == refusals.expected(file, refused)
         continue
       }
@@ -59,7 +59,7 @@ test "a capped report is as true, and has no layout above the cap, nor does --em
       (input, cap) = (samples.source(file), 1 << (seed % 5))
       outcome = run_command("--max-align {cap}", input)
       emitted = run_command("--emit --max-align {cap}", input)
-      planned = plan.repaired(file, plan.as_declared(file), cap) catch refused {
+      planned = repair(file, cap) catch refused {
         expect outcome == refusals.expected(file, refused, cap) and emitted == outcome
         continue
       }

@@ -1,6 +1,7 @@
 // Makes small files of declarations, with tiny mantissas so that most arrays are rounded.
 import random
 import ./bounds { Encoding }
+import ./helpers { repair }
 import ./plan
 import ./records { Declarations, Field, Record, Scalar }
 
@@ -178,7 +179,7 @@ fn pin_end(edit made: Declarations, cap: bounds.Alignment = bounds.address_space
   end = made.records[last].fields.size - 1
   made.records[last].fields[end].pin = max(
     plan.as_declared(made)[last].places[end].offset,
-    plan.repaired(loose, plan.as_declared(loose), cap).layouts[last].places[end].offset,
+    repair(loose, cap).layouts[last].places[end].offset,
   ) catch _ {
     panic("a sample is valid, and only a pin gets one refused")
   }
