@@ -129,7 +129,7 @@ fn is_exposed(take file: Declarations, field: Size) -> Bool {
 data Step { field: Size, is_inner: Bool, size: Int? }
 
 // Repairs the last record a change at a time, given the repaired layouts of those before it.
-fn steps_of(take file: Declarations, repaired: [Sketch], cap: Int = 1 << 48) -> List<Step> {
+fn steps_of(take file: Declarations, repaired: [Sketch], cap: Int) -> List<Step> {
   last = file.records.size - 1
   declared = audit.as_in_c(file)
   exposed = declared[last].places.map(place => place.field).filter(field => is_exposed(file, field))
@@ -152,32 +152,43 @@ fn steps_of(take file: Declarations, repaired: [Sketch], cap: Int = 1 << 48) -> 
   steps
 }
 
+// Who pays for the last record's growth. The counts show that the drawn files have the rare cases.
+data Bill {
+  costs: List<Cost>,
+  stranded: Int = 0,  // The steps that pay, though they leave the record with no layout.
+  won_back: Int = 0,  // Those that add bytes which a later step wins back.
+}
+
+// Each step pays up to the least size that the record has from then on.
+fn bill_for(file: Declarations, repaired: [Sketch], cap: Int = 1 << 48) -> Bill {
+  last = file.records.size - 1
+  steps = steps_of(file, repaired, cap)
+  var bill = Bill { costs: List.filled(file.records[last].fields.size, Cost {}) }
+  var paid_up_to = audit.as_in_c(file)[last].size
+  for at, step in steps {
+    kept = steps[at..].filter_map(later => later.size).min() else panic("there's a repair")
+    added = max(0, kept - paid_up_to)
+    paid_up_to += added
+    edit cost = bill.costs[step.field]
+    if step.is_inner { cost.inner = added } else { cost.own = added }
+    if step.size is none and added > 0 { bill.stranded += 1 }
+    if step.size is some(size) and size > paid_up_to { bill.won_back += 1 }
+  }
+
+  bill
+}
+
 test "each inner record pays what it adds, even where it leaves its holder with no layout" {
   var shared = 0, stranded = 0, won_back = 0
   for seed in 0..30_000 {
     file = samples.one_holder(u64(seed))
     last = file.records.size - 1
     repairs = repair(file) catch _ { continue }
-    steps = steps_of(file, audit.sketches(repairs.layouts))
-
-    var expected = List.filled(file.records[last].fields.size, Cost {})
-    var paid_up_to = audit.as_in_c(file)[last].size
-    for at, step in steps {
-      kept = steps[at..].filter_map(later => later.size).min() else panic("there's a repair")
-      added = max(0, kept - paid_up_to)
-      paid_up_to += added
-      if step.is_inner {
-        expected[step.field].inner = added
-      } else {
-        expected[step.field].own = added
-      }
-
-      if step.size is none and added > 0 { stranded += 1 }
-      if step.size is some(size) and size > paid_up_to { won_back += 1 }
-    }
-
-    expect repairs.costs[last] == expected
-    if expected.count(cost => cost.inner > 0) > 1 { shared += 1 }
+    bill = bill_for(file, audit.sketches(repairs.layouts))
+    expect repairs.costs[last] == bill.costs
+    stranded += bill.stranded
+    won_back += bill.won_back
+    if bill.costs.count(cost => cost.inner > 0) > 1 { shared += 1 }
   }
 
   expect shared > 1000 and stranded > 40 and won_back > 300
@@ -195,15 +206,7 @@ test "each change to a record of up to ten fields pays what it adds, with any pi
     repairs = repair(file, cap) catch _ { continue }
     if repairs.layouts[last].size <= declared[last].size { continue }
 
-    steps = steps_of(file, audit.sketches(repairs.layouts), cap)
-    var paid_up_to: Int = declared[last].size
-    for at, step in steps {
-      cost = repairs.costs[last][step.field]
-      paid_up_to += if step.is_inner { cost.inner } else { cost.own }
-      kept = steps[at..].filter_map(later => later.size).min() else panic("there's a repair")
-      expect paid_up_to == max(kept, declared[last].size)
-    }
-
+    expect repairs.costs[last] == bill_for(file, audit.sketches(repairs.layouts), cap).costs
     if repairs.costs[last].count(cost => cost != Cost {}) > 1 { shared += 1 }
   }
 
