@@ -1,13 +1,11 @@
 // These tests run the real main on a simulated machine.
 import server/scenarios { CommandResult, run_command }
 import ./audit { Sketch }
+import ./command { with_tool }
 import ./helpers { parse }
-import ./main
 import ./printout { Section }
 import ./samples
 import ./untidy { WrittenRecord }
-
-fn with_tool(scene: fn()) { scenarios.run(main.main, autostart: false, scene) }
 
 // What's emitted also has to pass --check, and to come back unchanged if it's emitted again.
 fn expect_emitted(input: Str, output: Str, arguments: Str = "--emit") {

@@ -1,26 +1,11 @@
 // These tests run the real main on a simulated machine.
 import server/scenarios { CommandResult, run_command, start_command }
+import ./command { no_repair, printed, refused, run_on, with_tool }
 
 const packet = `
   bounds mantissa 8;
   record Packet { length: u16; payload: u8[1001] protected; secret: u8; }
   `
-
-fn with_tool(scene: fn()) {
-  scenarios.run(main, autostart: false, files: [("packet", packet)], scene)
-}
-
-fn run_on(arguments: Str, records: Str) -> CommandResult {
-  run_command(arguments, input: "bounds mantissa 8;\n{records}")
-}
-
-fn printed(lines: Str, exit_code: u8 = 0) -> CommandResult {
-  CommandResult { exit_code, stdout: "{lines}\n" }
-}
-
-fn refused(exit_code: u8, message: Str) -> CommandResult {
-  CommandResult { exit_code, stderr: "padbounds: {message}\n" }
-}
 
 test "prints each record's exposures and its repaired layout" with scenarios {
   expected = `
@@ -36,6 +21,7 @@ test "prints each record's exposures and its repaired layout" with scenarios {
       1007           1               (padding)
     `
   with_tool(() => {
+    scenarios.write_file("packet", packet)
     expect run_command("packet") == printed(expected)
     expect run_command("", input: packet) == printed(expected)
   })
@@ -145,8 +131,6 @@ test "a record that can't be repaired exits with 1, and prints no layout" with s
 
 const frame = `record Frame { body: u8[1500] protected at 0; crc: u32; }`
 const no_room_in_frame = "Frame.body is pinned at 0, but there's no room for it before 4"
-
-fn no_repair(reason: Str) -> CommandResult { refused(1, "found no repair: {reason}") }
 
 test "a refusal names the outside pin that keeps the record from being aligned" with scenarios {
   with_tool(() => {
@@ -643,14 +627,16 @@ test "the record in an ordered one's last pinned field gives way too" with scena
   with_tool(() => { expect run_on("--emit", "{records}\n") == printed(expected) })
 }
 
+// Page's pin is only overrun once Msg has given way to Frame's, and then Head is in its way.
+const tight_page = `
+  record Msg { id: u8 at 0; body: u8[2001] protected at 8; }
+  record Frame ordered { tag: u8; msg: Msg; crc: u8 at 2017; text: u8[301] protected; }
+  record Head { a: u8; key: u8[1000] protected; n: u64; b: u8; }
+  record Page ordered { head: Head; frame: Frame; end: u8 at 3343; }
+  `
+
 test "a record is reordered for a pin that's only overrun once another has given way"
     with scenarios {
-  records = `
-    record Msg { id: u8 at 0; body: u8[2001] protected at 8; }
-    record Frame ordered { tag: u8; msg: Msg; crc: u8 at 2017; text: u8[301] protected; }
-    record Head { a: u8; key: u8[1000] protected; n: u64; b: u8; }
-    record Page ordered { head: Head; frame: Frame; end: u8 at 3343; }
-    `
   expected = `
     record Msg
     declared: 2009 bytes aligned to 1
@@ -693,16 +679,10 @@ test "a record is reordered for a pin that's only overrun once another has given
       3336           7               (padding)
       3343  3343     1               end        u8             pinned
     `
-  with_tool(() => { expect run_on("", records) == printed(expected) })
+  with_tool(() => { expect run_on("", tight_page) == printed(expected) })
 }
 
 test "a record is reordered for such a pin under a cap too" with scenarios {
-  records = `
-    record Msg { id: u8 at 0; body: u8[2001] protected at 8; }
-    record Frame ordered { tag: u8; msg: Msg; crc: u8 at 2017; text: u8[301] protected; }
-    record Head { a: u8; key: u8[1000] protected; n: u64; b: u8; }
-    record Page ordered { head: Head; frame: Frame; end: u8 at 3343; }
-    `
   expected = `
     bounds mantissa 8;
     record Msg {
@@ -729,17 +709,12 @@ test "a record is reordered for such a pin under a cap too" with scenarios {
     }
     `
   with_tool(() => {
-    expect run_on("--emit --max-align 8", "{records}\n") == printed(expected)
+    expect run_on("--emit --max-align 8", "{tight_page}\n") == printed(expected)
   })
 }
 
 test "such a pin is still refused if the record in its way is ordered" with scenarios {
-  records = `
-    record Msg { id: u8 at 0; body: u8[2001] protected at 8; }
-    record Frame ordered { tag: u8; msg: Msg; crc: u8 at 2017; text: u8[301] protected; }
-    record Head ordered { a: u8; key: u8[1000] protected; n: u64; b: u8; }
-    record Page ordered { head: Head; frame: Frame; end: u8 at 3343; }
-    `
+  records = tight_page.replace("record Head", "record Head ordered")
   with_tool(() => {
     expect run_on("", records)
       == no_repair("Page.end is pinned at 3343, but there's no room for it before 3344")
@@ -819,6 +794,7 @@ test "the cap doesn't align records further for others that aren't tied to them"
 
 test "--check lists the exposures, and exits with 1 if there are any" with scenarios {
   with_tool(() => {
+    scenarios.write_file("packet", packet)
     expect run_command("--check packet") == printed(
       "Packet.payload can reach 2 bytes of length, 1 byte of secret, 2 bytes past the record",
       exit_code: 1,
@@ -864,6 +840,7 @@ test "input that can't be used exits with 2" with scenarios {
 
 test "a reader that goes away ends the tool with 141" with scenarios {
   with_tool(() => {
+    scenarios.write_file("packet", packet)
     process = start_command("packet")
     process.close_output()
     expect process.wait_for_exit(1m) == 141

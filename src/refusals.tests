@@ -3,8 +3,8 @@
 import server/scenarios { CommandResult, run_command }
 import ./audit
 import ./bounds { Alignment, address_space }
+import ./command { with_tool }
 import ./helpers { repair }
-import ./main
 import ./records { Declarations, Field }
 import ./refusal { Refusal }
 import ./samples
@@ -107,7 +107,7 @@ fn kinds_of(file: Declarations, refused: Size) -> List<Text> {
 
 test "a refusal names just the outside pin and the record that the model does" with scenarios {
   var seen = Map<Text, Int>()
-  scenarios.run(main.main, autostart: false, () => {
+  with_tool(() => {
     for seed in 0..10_000 {
       file = samples.nested(u64(seed))
       _ = repair(file) catch refused {
@@ -122,7 +122,7 @@ test "a refusal names just the outside pin and the record that the model does" w
 
 test "a refusal under a cap names just the outside pin that the model does" with scenarios {
   var other_words = 0, pins_named = 0
-  scenarios.run(main.main, autostart: false, () => {
+  with_tool(() => {
     for seed in 0..6000 {
       (file, cap) = (samples.nested(u64(seed)), 1 << (seed % 3))
       _ = repair(file, cap) catch refused {

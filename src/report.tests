@@ -1,9 +1,9 @@
 // These tests give drawn files to the real main, and judge what it prints by the slow model.
 import server/scenarios { CommandResult, run_command }
 import ./audit { Place, Sketch }
+import ./command { with_tool }
 import ./cost { Cost }
 import ./helpers { repair }
-import ./main
 import ./printout { Row, Section }
 import ./refusals
 import ./samples
@@ -11,7 +11,7 @@ import ./samples
 test "--check lists each byte that the model machine can reach, and no other" with scenarios {
   scale = each(samples.Scale {}, samples.padded)
   var exposures_seen = 0
-  scenarios.run(main.main, autostart: false, () => {
+  with_tool(() => {
     for seed in 0..1000 {
       file = samples.declarations(u64(seed), has_pins: seed % 2 == 0, scale)
       var stdout = ""
@@ -33,7 +33,7 @@ test "--check lists each byte that the model machine can reach, and no other" wi
 test "the printed layouts break no rule, and all that's said of them is true" with scenarios {
   scale = each(samples.Scale {}, samples.padded)
   var reports = 0
-  scenarios.run(main.main, autostart: false, () => {
+  with_tool(() => {
     for seed in 0..1000 {
       file = samples.declarations(u64(seed), has_pins: seed % 2 == 0, scale)
       outcome = run_command("", input: samples.source(file))
@@ -53,7 +53,7 @@ test "the printed layouts break no rule, and all that's said of them is true" wi
 
 test "a capped report is as true, and has no layout above the cap, nor does --emit" with scenarios {
   var changed = 0
-  scenarios.run(main.main, autostart: false, () => {
+  with_tool(() => {
     for seed in 0..1500 {
       file = samples.declarations(u64(seed), has_pins: seed % 2 == 0, scale: samples.padded)
       (input, cap) = (samples.source(file), 1 << (seed % 5))
