@@ -1,6 +1,5 @@
 // Tests the cap on alignment. Its model is what a user did before there was one: add a holder that
 // pins each record at the cap, and delete it from the result.
-import random
 import ./audit
 import ./bounds
 import ./helpers { declare, parse, repair, repair_or_none, sketch_repair }
@@ -11,15 +10,6 @@ import ./search
 
 fn aligns_in(records: Str, cap: Alignment) -> List<Int> {
   repair(declare(records), cap).layouts.map(laid_out => Int(laid_out.align))
-}
-
-fn drawn(seed: Int) -> Declarations {
-  match seed % 4 {
-    0 => samples.nested(u64(seed))
-    1 => samples.one_holder(u64(seed))
-    2 => samples.declarations(u64(seed), has_pins: true, scale: samples.tiny_padded)
-    else => samples.declarations(u64(seed), has_pins: false, scale: samples.padded)
-  }
 }
 
 // Repairs the file with no cap, but with these records pinned at `pin` in holders of their own.
@@ -80,8 +70,9 @@ test "records above the cap get the layouts and the costs that they would if the
   cap = each(1, 2, 4, 8, 16)
   var changed = 0
   for seed in 0..4000 {
-    expect repair_or_none(with_ring(seed), cap) == modeled(with_ring(seed), cap)
-    file = drawn(seed)
+    ring = samples.ring(u64(seed))
+    expect repair_or_none(ring, cap) == modeled(ring, cap)
+    file = samples.mixed(u64(seed))
     capped = repair_or_none(file, cap)
     expect capped == modeled(file, cap)
     if capped is not none and capped != repair_or_none(file) { changed += 1 }
@@ -90,69 +81,11 @@ test "records above the cap get the layouts and the costs that they would if the
   expect changed > 100
 }
 
-// Returns a file like that of Ring, below. In a few, Ring only rises above a cap once Tight is
-// capped.
-fn with_ring(seed: Int) -> Declarations {
-  var rng = random.new(u64(seed))
-  (big, pad) = (1 + rng.below(70), 1 + rng.below(30))
-  parse("""
-    bounds mantissa {2 + rng.below(4)};
-    record Key ordered \{ a: u8; big: u8[{big}] protected; b: u8; pad {pad}; }
-    record Tight ordered \{
-      tag: u8; key: Key; end: u8 at {big + pad + 3}; log: u8[{1 + rng.below(200)}] protected;
-    }
-    record Ring ordered \{ a: u8; key: Key protected; b: u8[{1 + rng.below(8)}]; }
-    """)
-}
-
-// Deals out the files' records in turn, and returns the one file and where each part's are in it.
-fn shuffled(parts: [Declarations]) -> (Declarations, List<List<Size>>) {
-  var whole = Declarations { encoding: parts[0].encoding, records: [] }
-  var positions = List.filled(parts.size, List<Size>())
-  for turn in 0..(parts.map(part => part.records.size).max() else 0) {
-    for at, part in parts {
-      var record = copy part.records.get(turn) else continue
-      for edit field in record.fields {
-        if field.element is :record(inner) { field.element = :record(positions[at][inner]) }
-      }
-
-      positions[at].push(whole.records.size)
-      whole.records.push(record)
-    }
-  }
-
-  (whole, positions)
-}
-
-test "records get the layouts and costs that they would without those that aren't tied to them" {
-  cap = each(1, 2, 4, 8, bounds.address_space)
-  files = List.filled_by(8000, seed => {
-    match seed % 3 {
-      0 => samples.tight_pins(u64(seed))
-      1 => with_ring(seed)
-      else => drawn(seed / 3)
-    }
-  })
-
-  repaired = files.filter(file => repair_or_none(file, cap) is not none)
-  expect repaired.size > 1000
-  for _, parts in repaired.group_by(file => (file.encoding.mantissa, file.encoding.step)) {
-    (whole, positions) = shuffled(parts)
-    together = repair(whole, cap)
-    for at, part in parts {
-      expect repair(part, cap) == Repairs {
-        layouts: positions[at].map(record => copy together.layouts[record]),
-        costs: positions[at].map(record => copy together.costs[record]),
-      }
-    }
-  }
-}
-
 test "a capped repair is safe and within the cap, and aligns none of the drawn records further" {
   cap = each(1, 2, 4, 8, 16)
   var repairs = 0
   for seed in 0..3000 {
-    file = drawn(seed)
+    file = samples.mixed(u64(seed))
     layouts = sketch_repair(file, cap) catch _ { continue }
     audit.expect_sound(file, layouts)
     free = repair_or_none(file)

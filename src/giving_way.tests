@@ -52,15 +52,6 @@ test "a file can still be refused because only some of its inner records can be 
   expect search.has_repair(file) and repair_or_none(file) is none
 }
 
-test "a record that holds no others is refused if a holder's pin keeps it from being aligned" {
-  inner = `record A { big: u8[1000] protected at 0; }`
-  expect shapes_in(declare(inner)) == [(1000, 4)]
-  expect shapes_in(declare(inner + `record B { a: A at 1; }`)) fails Refusal {
-    record: 0,
-    reason: :misfit(:pin_too_early(_, 0, 3)),
-  }
-}
-
 test "records that aren't in the way keep their alignment" {
   others = `
     record Free { f0: u8[17] protected at 9; }

@@ -1,7 +1,7 @@
 // Makes small files of declarations, with tiny mantissas so that most arrays are rounded.
 import random
 import ./bounds { Encoding }
-import ./helpers { repair }
+import ./helpers { parse, repair }
 import ./plan
 import ./records { Declarations, Field, Record, Scalar }
 
@@ -117,6 +117,31 @@ pub fn one_holder(seed: u64) -> Declarations {
   made
 }
 
+// Returns three records, of which Tight and Ring both hold Key. In a few, Ring only rises above a
+// cap once Tight is capped.
+pub fn ring(seed: u64) -> Declarations {
+  var rng = random.new(seed)
+  (big, spare) = (1 + rng.below(70), 1 + rng.below(30))
+  parse("""
+    bounds mantissa {2 + rng.below(4)};
+    record Key ordered \{ a: u8; big: u8[{big}] protected; b: u8; pad {spare}; }
+    record Tight ordered \{
+      tag: u8; key: Key; end: u8 at {big + spare + 3}; log: u8[{1 + rng.below(200)}] protected;
+    }
+    record Ring ordered \{ a: u8; key: Key protected; b: u8[{1 + rng.below(8)}]; }
+    """)
+}
+
+// Returns a file of one of four kinds, by turns.
+pub fn mixed(seed: u64) -> Declarations {
+  match seed % 4 {
+    0 => nested(seed)
+    1 => one_holder(seed)
+    2 => declarations(seed, has_pins: true, scale: tiny_padded)
+    else => declarations(seed, has_pins: false, scale: padded)
+  }
+}
+
 // Returns a record whose repair may fit in its gaps, though it would be smaller in another order.
 pub fn wasteful(seed: u64) -> Record {
   var rng = random.new(~seed)
@@ -209,6 +234,25 @@ fn pin_last_field(edit made: Declarations, scale: Scale, edit rng: random.Rng) {
   placed = layouts[record].places[last]
   made.records[record].fields[last].pin =
     placed.offset + placed.member.align * rng.below(2) * rng.below(scale.gap)
+}
+
+// Deals out the files' records in turn, and returns the one file and where each part's are in it.
+pub fn shuffled(parts: [Declarations]) -> (Declarations, List<List<Size>>) {
+  var whole = Declarations { encoding: parts[0].encoding, records: [] }
+  var positions = List.filled(parts.size, List<Size>())
+  for turn in 0..(parts.map(part => part.records.size).max() else 0) {
+    for at, part in parts {
+      var record = copy part.records.get(turn) else continue
+      for edit field in record.fields {
+        if field.element is :record(inner) { field.element = :record(positions[at][inner]) }
+      }
+
+      positions[at].push(whole.records.size)
+      whole.records.push(record)
+    }
+  }
+
+  (whole, positions)
 }
 
 // Returns a file of just these records, which have to be in order and include all that they hold.
