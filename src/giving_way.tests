@@ -24,7 +24,7 @@ test "an inner record that didn't grow is reordered where that makes room before
   expect shapes_in(declare(inner + holder)) == [(1016, 8), (2040, 8)]
 }
 
-test "a file isn't refused because a small inner record was packed badly" {
+test "an inner record takes its smallest order to fit between its holder's pins" {
   file = declare(`
     record A { a: u8 at 0; big: u8[1000] protected; b: u8[7]; }
     record B { a: A at 0; b: u8 at 1008; }
@@ -32,7 +32,7 @@ test "a file isn't refused because a small inner record was packed badly" {
   audit.expect_sound(file, sketch_repair(file))
 }
 
-test "a file isn't refused because an inner record of seven fields was packed badly" {
+test "a wider inner record's orders are searched too, to fit between its holder's pins" {
   file = declare(`
     record A { a: u8 at 0; big: u8[1000] protected; b: u8[7]; c: u32; d: u32; e: u32; f: u32; }
     record B { a: A at 0; b: u8 at 1024; }
@@ -42,7 +42,7 @@ test "a file isn't refused because an inner record of seven fields was packed ba
 }
 
 // README.md gives this example. Q has to be aligned to 4, and P can't be aligned less than 8.
-test "a file can still be refused because only some of its inner records can be aligned less" {
+test "the records in a pin's way are aligned less together, even if that refuses the file" {
   file = parse(`
     bounds mantissa 2 step 3;
     record P { key: u8[8] protected at 0; }

@@ -61,14 +61,14 @@ test "fields are put in the order that wastes least around a pin" {
     == "a@0 b@1 big@8 size 1008 align 4"
 }
 
-test "a seventh field doesn't push a large one past a pin" {
+test "a large field stays before its pin where some order has room for it" {
   fields = `tag: u8; data: u8[4000]; name: u8[301] protected; flag: u8; crc: u32 at 4304;`
   expect layout_in("record Page \{ {fields} a: u32; }").ends_with("size 4312 align 4")
   expect layout_in("record Page \{ {fields} a: u32; b: u32; }").ends_with("size 4316 align 4")
 }
 
 // README.md gives this example. Rewrite it there if the packing gets better.
-test "an eleventh field can still push a large one past a pin, unless the user steps in" {
+test "a record of over ten fields is only packed, so a large field may move past a pin" {
   head = `tag: u8; data: u8[4000]; name: u8[301] protected; flag: u8; crc: u32 at 4304;`
   tail = `a: u32; b: u32; c: u32; d: u32; e: u32; f: u32;`
   page = "record Page \{ {head} {tail} }"

@@ -46,7 +46,7 @@ test "a record that comes after every pin doesn't give way" with scenarios {
   with_tool(() => { expect run_on("", records) == printed(expected) })
 }
 
-test "a file isn't refused because a record after every pin can't give way" with scenarios {
+test "a record after every pin keeps the alignment that its own pin needs" with scenarios {
   records = `
     record Msg { id: u32 at 0; body: u8[2001] protected at 8; }
     record Log { text: u8[64000] protected at 0; }
@@ -160,7 +160,7 @@ test "a record is reordered for a pin that's only overrun once another has given
   with_tool(() => { expect run_on("", tight_page) == printed(expected) })
 }
 
-test "a record is reordered for such a pin under a cap too" with scenarios {
+test "a record is reordered for a pin further out under a cap too" with scenarios {
   expected = `
     bounds mantissa 8;
     record Msg {
@@ -191,7 +191,8 @@ test "a record is reordered for such a pin under a cap too" with scenarios {
   })
 }
 
-test "such a pin is still refused if the record in its way is ordered" with scenarios {
+test "an ordered record isn't reordered for a pin further out, so the file is refused"
+    with scenarios {
   records = tight_page.replace("record Head", "record Head ordered")
   with_tool(() => {
     expect run_on("", records)
