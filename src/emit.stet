@@ -32,18 +32,18 @@ fn first_line_ending(source: Str) -> Str {
 
 // `record` is the new declaration, and `outline` is that of the old one.
 fn record_lines(source: Str, outline: Outline, record: Record, repaired: Layout) -> List<Text> {
-  gaps = gaps_in(source, outline)
+  comments = comments_around_fields(source, outline)
   align = if outline.has_align or record.align > 1 { " align {repaired.align}" } else { "" }
   ordered = if record.is_ordered { " ordered" } else { "" }
-  var lines: List<Text> = ["record {record.name}{align}{ordered} \{{gaps[0].line_end()}"]
+  var lines: List<Text> = ["record {record.name}{align}{ordered} \{{comments[0].line_end()}"]
   for at, field in record.fields {
     was = repaired.places[at].member.field
     extent = outline.fields[was]
-    add_above(edit lines, field.pad_before, gaps[was].above)
-    lines.push("  {source[extent.start..extent.end]}{gaps[was + 1].line_end()}")
+    add_above(edit lines, field.pad_before, comments[was].above)
+    lines.push("  {source[extent.start..extent.end]}{comments[was + 1].line_end()}")
   }
 
-  add_above(edit lines, record.pad_at_end, gaps[record.fields.size].above)
+  add_above(edit lines, record.pad_at_end, comments[record.fields.size].above)
   lines.push("}")
   lines
 }
@@ -54,37 +54,37 @@ fn add_above(edit lines: List<Text>, pad: Int, comments: [Str]) {
 }
 
 // The comments after a field or the `{`, and before the next field or the `}`.
-data Gap {
-  beside: Str?,      // This one stays on the line of what's before the gap.
-  above: List<Str>,  // These get lines of their own, above what's after it.
+data Comments {
+  beside: Str?,      // This one stays on the line of the field or `{` before it.
+  above: List<Str>,  // These get lines of their own, above the field or `}` after them.
 }
 
-fn Gap.line_end(self) -> Text {
+fn Comments.line_end(self) -> Text {
   if @beside is some(comment) { " {comment}" } else { "" }
 }
 
-// Returns the gap before each field, in the order declared, and then the one before the `}`.
-fn gaps_in(source: Str, outline: Outline) -> List<Gap> {
-  var gaps = List<Gap>(), start = outline.body.start
+// Returns the comments before each field, in the order declared, and then those before the `}`.
+fn comments_around_fields(source: Str, outline: Outline) -> List<Comments> {
+  var comments = List<Comments>(), start = outline.body.start
   for field in outline.fields {
-    gaps.push(gap_of(source[start..field.start]))
+    comments.push(comments_between(source[start..field.start]))
     start = field.end
   }
 
-  gaps.push(gap_of(source[start..outline.body.end]))
+  comments.push(comments_between(source[start..outline.body.end]))
 
   // Comments from before the `{` also go above the first field.
   heading = source[outline.whole.start..outline.body.start]
-  gaps[0].above = comments_in(heading) + copy gaps[0].above
-  gaps
+  comments[0].above = comments_in(heading) + copy comments[0].above
+  comments
 }
 
-fn gap_of(text: Str) -> Gap {
+fn comments_between(text: Str) -> Comments {
   var above = comments_in(text)
   (lead, rest) = text.cut('#')
   is_beside = rest is not none and lead.is_blank() and lead.bytes.find_in(line_endings) is none
   beside = if is_beside { some(above.remove(0)) } else { none }
-  Gap { beside, above }
+  Comments { beside, above }
 }
 
 fn comments_in(text: Str) -> List<Str> {

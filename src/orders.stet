@@ -34,14 +34,14 @@ type Search {
   align: Alignment,
   loose: List<Size>,        // Those with no pin, longest first.
   order: List<Size>,        // This begins with those that are placed.
-  longest: Int,             // An order is only an improvement if it takes no more bytes than this.
+  most_bytes: Int,          // An order is only an improvement if it takes no more bytes than this.
   tried: List<Edge?> = [],  // Where each set ended when the search last went on from it.
   best: List<Size>? = none,
 }
 
-// Returns the slots in the order that's smallest, if they're few and it takes at most `most` bytes.
-// The pinned slots have to come in order of offset.
-pub fn smallest(slots: [Slot], least_align: Alignment, most: Size) -> List<Slot>? {
+// Returns the slots in the order that's smallest, if they're few and it takes at most `most_bytes`
+// bytes. The pinned slots have to come in order of offset.
+pub fn smallest(slots: [Slot], least_align: Alignment, most_bytes: Size) -> List<Slot>? {
   claim if result is some(found) {
     every slot in found { slots.has(slot) }
   }
@@ -53,7 +53,7 @@ pub fn smallest(slots: [Slot], least_align: Alignment, most: Size) -> List<Slot>
   blocks = slots.map(slot => Block.of(slot))
   order = List.filled_by(slots.size, at => Size(at))
   loose = order.filter(at => blocks[at].pinned_start is none).sorted_by(at => -blocks[at].length)
-  var search = Search { blocks, align, loose, order, longest: most & ~(align - 1) }
+  var search = Search { blocks, align, loose, order, most_bytes: most_bytes & ~(align - 1) }
   if not search.may_finish(0, Edge {}) { return none }
 
   search.tried = List.filled(1 << slots.size, none)
@@ -69,7 +69,7 @@ fn Search.go_on(edit self, count: Size, placed: Size, edge: Edge) {
   if not @may_finish(placed, edge) { return }
   if count == @blocks.size {
     @best = @order
-    @longest = align_up(edge.end + edge.margin, @align) - @align
+    @most_bytes = align_up(edge.end + edge.margin, @align) - @align
     return
   }
 
@@ -88,18 +88,18 @@ fn Search.go_on(edit self, count: Size, placed: Size, edge: Edge) {
 
 // The room before a pin, or after the last. In any order, the blocks in it take their lengths and
 // their margins, and once more the widest margin in it or at either end.
-data Gap { room: Int = 0, widest: Size = 0 }
+data Stretch { room: Int = 0, widest: Size = 0 }
 
-fn Gap.spare(self) -> Int { @room - @widest }
+fn Stretch.spare(self) -> Int { @room - @widest }
 
 // Whether the blocks that are left would fit around the pins if they didn't have to be aligned.
 // That doesn't depend on their order, so it's far quicker to rule out.
 fn Search.may_finish(self, placed: Size, from: Edge) -> Bool {
-  var gaps = [Gap {}; most_slots + 1], last = 0, edge = from, needed = 0
+  var stretches = [Stretch {}; most_slots + 1], last = 0, edge = from, needed = 0
   for at, block in @blocks {
     if placed & (1 << at) != 0 { continue }
     if block.pinned_start is some(start) {
-      gaps[last] = Gap { room: start - edge.end, widest: max(edge.margin, block.margin) }
+      stretches[last] = Stretch { room: start - edge.end, widest: max(edge.margin, block.margin) }
       edge = Edge { end: start + block.length, margin: block.margin }
       last += 1
     } else {
@@ -107,32 +107,33 @@ fn Search.may_finish(self, placed: Size, from: Edge) -> Bool {
     }
   }
 
-  gaps[last] = Gap { room: @longest - edge.end, widest: edge.margin }
-  gaps[..=last].all(gap => gap.spare() >= 0)
-    and @can_share(edit gaps[..=last], placed, 0, gaps[..=last].sum(gap => gap.spare()) - needed)
+  stretches[last] = Stretch { room: @most_bytes - edge.end, widest: edge.margin }
+  if stretches[..=last].any(stretch => stretch.spare() < 0) { return false }
+  slack = stretches[..=last].sum(stretch => stretch.spare()) - needed
+  @can_share(edit stretches[..=last], placed, 0, slack)
 }
 
-// Tries each of `@loose[from..]` in each gap, unless it's placed. `slack` is the room that all of
-// the gaps would have left over.
-fn Search.can_share(self, edit gaps: [Gap], placed: Size, from: Size, slack: Int) -> Bool {
+// Tries each of `@loose[from..]` in each stretch, unless it's placed. `slack` is the room that all
+// of the stretches would have left over.
+fn Search.can_share(self, edit stretches: [Stretch], placed: Size, from: Size, slack: Int) -> Bool {
   if slack < 0 { return false }
   skipped = @loose[from..].find_where(at => placed & (1 << at) == 0) else return true
   block = @blocks[@loose[from + skipped]]
-  for at in 0..gaps.size {
-    was = gaps[at]
-    now = Gap {
+  for at in 0..stretches.size {
+    was = stretches[at]
+    now = Stretch {
       room: was.room - block.length - block.margin,
       widest: max(was.widest, block.margin),
     }
 
     if now.spare() < 0 { continue }
 
-    gaps[at] = now
-    if @can_share(edit gaps, placed, from + skipped + 1, slack - (now.widest - was.widest)) {
+    stretches[at] = now
+    if @can_share(edit stretches, placed, from + skipped + 1, slack - (now.widest - was.widest)) {
       return true
     }
 
-    gaps[at] = was
+    stretches[at] = was
   }
 
   false

@@ -92,8 +92,8 @@ fn Job.aligned_within(self, slots: [Slot], most_align: Alignment) -> List<Slot> 
 }
 
 // Keeps the declared order, unless another is smaller and the record grows or is cramped. A
-// layout of more than `most` bytes is of no use, so the result may be any if they all are.
-fn Job.in_best_order(self, slots: [Slot], most: Size = address_space) -> Layout fails Misfit {
+// layout of more than `most_bytes` bytes is of no use, so the result may be any if they all are.
+fn Job.in_best_order(self, slots: [Slot], most_bytes: Size = address_space) -> Layout fails Misfit {
   claim if succeeds and every at, slot in slots { slot.member.field == at } {
     rules.keeps_attributes(@record, result)
   }
@@ -104,19 +104,20 @@ fn Job.in_best_order(self, slots: [Slot], most: Size = address_space) -> Layout 
   }
 
   if @record.is_ordered { return @place(slots) }
-  in_order = @place(slots) catch _ { return @reordered(slots, most) }
+  in_order = @place(slots) catch _ { return @reordered(slots, most_bytes) }
   if @is_small_enough(in_order) { return in_order }
-  reordered = @reordered(slots, min(most, in_order.size - 1)) catch _ { return in_order }
+  reordered = @reordered(slots, min(most_bytes, in_order.size - 1)) catch _ { return in_order }
   if reordered.size < in_order.size { reordered } else { in_order }
 }
 
-fn Job.reordered(self, slots: [Slot], most: Size) -> Layout fails Misfit {
+fn Job.reordered(self, slots: [Slot], most_bytes: Size) -> Layout fails Misfit {
   packed = @place(packing.reorder(slots)) catch misfit {
-    return @place(orders.smallest(slots, @record.align, most) else fail misfit)
+    return @place(orders.smallest(slots, @record.align, most_bytes) else fail misfit)
   }
 
   if @packs_tightly(slots) { return packed }
-  better = orders.smallest(slots, @record.align, min(most, packed.size - 1)) else return packed
+  better =
+    orders.smallest(slots, @record.align, min(most_bytes, packed.size - 1)) else return packed
   @place(better)
 }
 
@@ -152,14 +153,14 @@ pub fn Job.slot_for(self, member: Member) -> Slot { @slot_within(member, @limit.
 // A protected field is aligned to its granule, and padded to the end of its last one. A pinned
 // field can't be aligned, so only its record is, and it's padded in front too. If the record
 // can't be aligned that far, there's padding for wherever the granules may fall.
-fn Job.slot_within(self, member: Member, limit: Alignment) -> Slot {
+fn Job.slot_within(self, member: Member, most_align: Alignment) -> Slot {
   claim result.member == member
   claim rules.is_roomy(@encoding, result) and rules.is_frugal(@encoding, @declared, result)
 
   if not member.is_protected { return Slot.bare(member) }
   offset = member.pin else 0
-  most_align = max(limit, @declared.align)  // No limit takes away what it had.
-  align = max(member.align, min(@encoding.granule_at(offset, member.size), most_align))
+  allowed = max(most_align, @declared.align)  // No limit takes away what it had.
+  align = max(member.align, min(@encoding.granule_at(offset, member.size), allowed))
   reach = @encoding.reach(offset, member.size, align)
   if @declared.places.get(member.field) is some(was) {
     proof bounds.exact_just_when_aligned(@encoding, was.offset, member.size, @declared.align)
