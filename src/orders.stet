@@ -1,4 +1,7 @@
 // Searches the orders of a small record's fields, since packing around pins can miss the best one.
+//
+// It places one field after another, each as early as it can go, and backs up to try the others.
+// It skips an order only where that can't beat the best so far, for the two reasons in `go_on`.
 import ./bounds { Alignment }
 import ./layout { Slot, align_up }
 
@@ -24,6 +27,7 @@ fn Block.of(slot: Slot) -> Block {
 // Where a block ends, and its margin.
 data Edge { end: Size = 0, margin: Size = 0 }
 
+// Whether any block can start as early after this edge as after the other, whatever its margin.
 fn Edge.is_no_later(self, other: Edge) -> Bool {
   @end <= other.end and @end + @margin <= other.end + other.margin
 }
@@ -39,8 +43,8 @@ type Search {
   best: List<Size>? = none,
 }
 
-// Returns the slots in the order that's smallest, if they're few and it takes at most `most_bytes`
-// bytes. The pinned slots have to come in order of offset.
+// Returns the slots in the order that's smallest, if they're few and it takes at most `most_bytes`.
+// The pinned slots have to come in order of offset.
 pub fn smallest(slots: [Slot], least_align: Alignment, most_bytes: Size) -> List<Slot>? {
   claim if result is some(found) {
     every slot in found { slots.has(slot) }
@@ -64,11 +68,19 @@ pub fn smallest(slots: [Slot], least_align: Alignment, most_bytes: Size) -> List
 
 // Tries each block that's left as the next, after the `count` in the set `placed`.
 fn Search.go_on(edit self, count: Size, placed: Size, edge: Edge) {
+  // How the rest can be placed depends only on which are left, and on the edge. So if another order
+  // of this set ended no later, each way to finish was at least as good from there, and has already
+  // been tried under a `most_bytes` that was no tighter.
   if @tried[placed] is some(earlier) and earlier.is_no_later(edge) { return }
   @tried[placed] = edge
+
+  // Aligning the rest could only take more room than this allows them.
   if not @may_finish(placed, edge) { return }
+
   if count == @blocks.size {
     @best = @order
+
+    // A size is a multiple of the alignment, so a better order has to save at least that much.
     @most_bytes = align_up(edge.end + edge.margin, @align) - @align
     return
   }

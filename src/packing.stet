@@ -1,4 +1,5 @@
-// Proposes an order for a record's fields that wastes little room.
+// Proposes an order for a record's fields that wastes little room. It's quick for any number of
+// them, but can miss the best order around pins, which orders.stet then looks for.
 //
 // A slot's footprint is a multiple of its alignment, so slots in order of falling alignment need no
 // gaps. Pins do leave gaps, and each of those takes the largest slots that fit in it.

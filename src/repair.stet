@@ -1,4 +1,10 @@
 // Lays out one record so that it exposes nothing.
+//
+// Each field gets a slot, with enough alignment and padding to be safe in any order. The rest only
+// looks for a small layout, in these steps, each of which calls the next:
+// 1. `arrange` picks the record's alignment.
+// 2. `in_best_order` keeps the declared order at that alignment, unless another is better.
+// 3. `reordered` has packing.stet propose one by a quick rule, and orders.stet search for a better.
 import ./bounds { Alignment, Encoding, address_space }
 import ./exposure
 import ./layout { Layout, Member, Misfit, Slot }
@@ -65,9 +71,13 @@ pub fn Job.arrange(self, slots: [Slot]) -> Layout fails Misfit {
   for slot in slots { least_align = max(least_align, slot.member.align) }
   while align > least_align and not @is_small_enough(best) {
     align /= 2
+
+    // Less alignment never shortens the padding, so an order that would fit at a lower alignment
+    // fits at this one too. If none keeps the pins here within `best.size`, a later try can't beat
+    // `best`. That's exact where the orders are searched, and a wider record isn't promised more.
     tried = @in_best_order(@aligned_within(slots, align), best.size) catch _ { break }
 
-    // Less alignment never shortens the padding, so it can only save what the size was rounded by.
+    // For the same reason, a later try can only save what this size was rounded up by.
     if tried.size - align >= best.size { break }
     if tried.size < best.size { best = tried }
   }
@@ -91,8 +101,12 @@ fn Job.aligned_within(self, slots: [Slot], most_align: Alignment) -> List<Slot> 
   })
 }
 
-// Keeps the declared order, unless another is smaller and the record grows or is cramped. A
-// layout of more than `most_bytes` bytes is of no use, so the result may be any if they all are.
+// Keeps the declared order, unless it doesn't fit the pins, or another is smaller and the record
+// grows or is cramped.
+//
+// `most_bytes` only shortens the search, for a caller that already has a layout of that size. If no
+// order is within it, this may return one that isn't the smallest, or fail though a larger one
+// fits.
 fn Job.in_best_order(self, slots: [Slot], most_bytes: Size = address_space) -> Layout fails Misfit {
   claim if succeeds and every at, slot in slots { slot.member.field == at } {
     rules.keeps_attributes(@record, result)
@@ -110,6 +124,8 @@ fn Job.in_best_order(self, slots: [Slot], most_bytes: Size = address_space) -> L
   if reordered.size < in_order.size { reordered } else { in_order }
 }
 
+// Packs the slots, and searches for an order if that fails or may not be the smallest. The search
+// only looks for layouts of at most `most_bytes`, and gives up on a wide record.
 fn Job.reordered(self, slots: [Slot], most_bytes: Size) -> Layout fails Misfit {
   packed = @place(packing.reorder(slots)) catch misfit {
     return @place(orders.smallest(slots, @record.align, most_bytes) else fail misfit)
