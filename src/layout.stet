@@ -179,7 +179,7 @@ pub fn place(slots: [Slot], least_align: Alignment) -> Layout fails Misfit {
 }
 
 // Returns the slot's pin, or else its first aligned offset from `earliest` on.
-pub fn offset_for(slot: Slot, earliest: Size) -> Offset fails Misfit {
+fn offset_for(slot: Slot, earliest: Size) -> Offset fails Misfit {
   claim if succeeds { result >= earliest and result % slot.member.align == 0 }
   claim if succeeds and slot.member.pin is some(pin) { result == pin }
   claim if succeeds and slot.member.pin is none {

@@ -1,5 +1,5 @@
-// What the claims of plan.stet and redeclare.stet mean. It's written from NOTES.md, and none of it
-// is built.
+// The terms that the other modules' claims are written in. It's written from NOTES.md, and none of
+// it is built.
 //
 // Start at `is_repair` and `is_safe_anywhere`. A list of layouts is in the order of the file's
 // records, and may stop short of the one that's being judged.
