@@ -1,20 +1,17 @@
 # padbounds
 
-Lays out records for an invented machine whose pointers carry rounded bounds. A pointer to a large
-field may reach the field beside it. `padbounds` finds those exposures, repairs them by alignment,
-padding and reordering, and prints what protecting each field costs.
+`padbounds` lays out records for an invented machine whose pointers carry their own bounds. Those
+bounds are stored in a few bits, so the machine rounds a large field's outward, to multiples of a
+power of two that's called its granule. A pointer to that field can then reach the field beside it,
+which is called an exposure.
 
-    stet build -o tmp/padbounds
-    tmp/padbounds examples/router.txt                 # prints the repaired layouts
-    tmp/padbounds --check examples/router.txt         # only lists the exposures
-    tmp/padbounds --emit examples/router.txt          # prints the file with its repairs written in
-    tmp/padbounds --max-align 16 examples/router.txt  # aligns no record to more than 16
+You give the command your record declarations, and mark the fields whose pointers must be kept in as
+`protected`. It finds their exposures, repairs them by alignment, padding and reordering, and prints
+what protecting each field costs.
 
-With no file, it reads standard input. It exits with 1 if it finds no repair or `--check` finds an
-exposure, with 2 for bad input, and with 3 if output was lost. A closed pipe ends it with 141.
-
-## An example
-This is examples/router.txt:
+## Running it
+The file examples/router.txt declares two records. Its first line says how many bits the machine has
+for a range, and `at 0` pins a field, so that no repair may move it.
 
     bounds mantissa 8;
 
@@ -31,7 +28,12 @@ This is examples/router.txt:
       next:    ptr;
     }
 
-And this is its report:
+Build the command and give it that file, from the top of the project:
+
+    stet build -o tmp/padbounds
+    tmp/padbounds examples/router.txt
+
+It prints each record's exposures, and then its repaired layout:
 
     record Packet
     declared: 1004 bytes aligned to 2
@@ -61,6 +63,87 @@ And this is its report:
 - `cost` is the bytes that protecting the field adds to one record, and `inner` is what the repair
   of the record inside it adds, over all its elements. Together they add up to the record's growth.
 - `bounds` is what a pointer to a protected field can reach, from the first offset up to the second.
+  It says `exact` if that's just the field.
+
+The command has three options. `--check` only lists the exposures, `--emit` prints your file with
+its repairs written in, and `--max-align N` puts a cap on how far any record is aligned:
+
+    tmp/padbounds --check examples/router.txt
+    tmp/padbounds --emit examples/router.txt
+    tmp/padbounds --max-align 16 examples/router.txt
+
+With no file, it reads standard input. If it finds no repair, it says why, prints no layout and
+exits with 1, which is also the code when `--check` finds an exposure. It exits with 2 for bad input
+or options, and with 3 if output was lost. A closed pipe ends it with 141.
+
+## What's proved and what's only tested
+The proofs start at the parsed declarations, and stop at the layouts, costs, pins and new
+declarations that the output is printed from. They take the machine to be as src/bounds.stet
+describes it. src/rules.stet, src/outside.stet and src/redeclare.stet have their exact wording.
+
+These are proved of every repair that's returned, though it's only tested that one is found:
+- **Nothing is exposed.** A pointer to a protected field reaches all of that field, no byte of
+  another, and nothing outside its record. That holds wherever the record is, so long as its address
+  is a multiple of its repaired alignment, and in every element of every array of records, however
+  deeply they're nested. A pointer to an unprotected field may still reach a protected one.
+- **Fields are as declared.** Each is at its pin, aligned, inside the record and apart from the
+  rest. Its size and alignment come from its type, its counts and any inner record's repaired
+  layout. An `ordered` record keeps its order, and a declared `align` is kept.
+- **An exact field gets no padding on its own account.** A protected field that was exact as
+  declared, and is still that size, stays exact and doesn't raise its record's alignment, except by
+  its type. If it moves, it may have to start at a multiple of its granule.
+- **There's no spare padding away from inexact fields.** In a record that needed repair, each gap is
+  only what it takes to reach a pin or the next aligned offset, whatever pads were declared. That
+  leaves out the gaps beside a protected field that was inexact as declared, or has changed size.
+- **A record that exposes nothing isn't changed,** unless one inside it changed size or alignment. A
+  file that exposes nothing, and is within any cap as declared, is never refused a repair, and comes
+  back as declared.
+- **A record's costs add up** to its growth, or to 0 if it didn't grow. A field has a `cost` only if
+  it was exposed as declared, so never if it was exact then. It has an `inner` only if the record in
+  it changed size or alignment.
+
+These are proved too:
+- The declared layouts are those of C, plus any pads, pins and `align` that you wrote.
+- The declarations that `--emit` works out can give no layouts but the repaired ones, in every
+  offset, size and alignment. They have each field once, with just its old type, protection and pin,
+  and keep `ordered`. Writing them out as text is only tested.
+- A field's bounds are the machine's worst rounding on each side, no more and no less, over the
+  addresses that the record's alignment allows.
+- Every exposed field is found, and no safe field is called exposed.
+- If a pin is found to keep a record from an alignment, it really does. That field is pinned at that
+  offset, which isn't a multiple of the alignment, and every layout of the file that keeps its pins
+  aligns that record less.
+
+Three things are checked on every run instead. Rearranging a record loses or repeats no field, which
+the proofs above rely on. A record that grew has a field to charge. And no layout is aligned to more
+than `--max-align`. If one of those failed, the command would stop with a panic, and print no
+layout. It isn't proved that it never panics.
+
+The rest is only tested, mostly on randomly drawn files, against a model machine that tries every
+element at every address:
+- **Parsing, printing and exit codes** are tested by running the command. The tests read the printed
+  report back and judge each row, including which bytes of which neighbors a field is said to reach.
+- **The text that `--emit` prints** is compared with a model on untidy files, with their comments
+  and line endings. The tests also read it back, and find that it's accepted, declares the reported
+  layouts, passes `--check` and is emitted again unchanged.
+- **A repair is found where there is one.** Valid declarations are accepted, and refusals are
+  compared with a search of small files. With nested records a repair can be missed (see Limits).
+- **A record of up to ten fields grows no more than it has to,** with any pins or cap, given the
+  layouts of the records in it. Each record is made small for its own sake, which isn't always best
+  for one that holds it.
+- **The padding next to an inexact field is no more than it needs,** so no old pad is left there.
+- **Growth is divided among the fields as NOTES.md says.** Each `cost` and `inner` in a small record
+  that no other holds is compared with a search, also where the record has no layout while it's half
+  repaired.
+- **The right records give way to a pin,** by being reordered or aligned less. One that comes after
+  an `ordered` record's last pin doesn't. A holder's pins are only judged once the records in it
+  have layouts, and a pin that's only overrun later still has the records in its way reordered.
+- **The cap works like a pin.** A record above the cap gets the layout and costs that it would if it
+  were pinned there, and a cap that's already met changes nothing.
+- **A record's layout and costs don't depend on records that aren't tied to it,** by holding or
+  being held at any remove. Drawn files are repaired alone, and then shuffled together.
+- **A refusal names another record's pin whenever it should.** The tests check which pin and record
+  it picks, and that the refused record is then repaired on its own.
 
 ## Declarations
 A file begins with the encoding, `bounds mantissa M;` or `bounds mantissa M step S;`. A pointer's
@@ -93,7 +176,7 @@ file, go through another, since `> router.txt` would empty it before it's read:
 
     tmp/padbounds --emit router.txt > router.new && mv router.new router.txt
 
-Packet, from the example above, becomes:
+Packet, from the first example, becomes:
 
     record Packet align 4 {
       payload: u8[1001] protected;
@@ -120,6 +203,8 @@ pinned it at N. Each protected field whose granule is larger than N is padded on
 wherever the record may fall. That's up to about a granule on each side, in every array element, and
 it shows under `cost`. With `--max-align 16`, Queue takes 61,008 bytes in place of 60,928, and
 `packets` costs 480 in place of 400. The cap is only a ceiling, so Packet stays aligned to 4.
+Rarely, a record that's tied to a capped one is aligned further than without the cap, though never
+above it.
 
 A file that's repaired without the cap may be refused with it, with exit code 1:
 - A pin may leave no room for the padding, as when a large protected field is pinned at 0.
@@ -129,7 +214,19 @@ A file that's repaired without the cap may be refused with it, with exit code 1:
 `--emit` writes the capped layouts but not the cap, so give the option again after you edit the
 file. `--check` repairs nothing, and can't be used with it.
 
-## Records of more than ten fields
+## Limits
+
+### `ordered` and `at` don't hold the fields of an inner record
+They apply only to the record that they're written in. So `h` stays at 0 here, but Hdr is still
+reordered, and its `len` moves from 0 to 1004:
+
+    bounds mantissa 8;
+    record Hdr { len: u16; body: u8[1001] protected; crc: u8; }
+    record Wire ordered { h: Hdr at 0; }
+
+To describe a fixed format, write `ordered` or pin the fields at every level.
+
+### A record of more than ten fields may not be the smallest
 A record of up to ten fields grows no more than it has to. A wider one is packed by a quick rule, so
 **one that has a pin can come out far too large**. This goes from 4332 bytes to 8308, because `data`
 is pushed past the pin, and all of that is shown as the cost of `name`:
@@ -150,7 +247,7 @@ pin, and do one of these:
 
 A wide record that's capped, or pinned in another, may not be the smallest possible either.
 
-## A record in the last pinned field gives way too
+### A record in the last pinned field gives way too
 When a repair would overrun a pin, the records in that pin's way give way: they're reordered and
 aligned less until it fits. In an `ordered` record, that goes for the last pinned field too, though
 there's no pin after it to push. So Log, below, gives way along with Msg and grows by 504 bytes.
@@ -161,7 +258,7 @@ Without `at 2048`, it wouldn't grow.
     record Log { text: u8[64000] protected; }
     record Frame ordered { tag: u32; msg: Msg; crc: u32 at 2020; log: Log at 2048; }
 
-## When it finds no repair
+### Some files have no repair, and a few that have one are refused
 A record that's alone in its file is refused only if no safe layout keeps its pins, any `ordered`
 and any cap, unless it's near 2^48 bytes. One that another record pins can only be aligned as far as
 that pin is, so it may be refused though it's repaired on its own. The message then names that pin
@@ -192,76 +289,6 @@ has to be and P can't be:
 
 Pinning `q` at 12 gets it repaired. So if a refused record holds others, try ordering or pinning
 fields by hand.
-
-## What's proved, checked and tested
-The proofs start at the parsed declarations, and stop at the layouts, costs, pins and new
-declarations that the output is printed from. They take the machine to be as src/bounds.stet
-describes it. src/rules.stet, src/outside.stet and src/redeclare.stet have their exact wording.
-
-Proved of every repair that's returned (that one is found at all is only tested):
-- **Nothing is exposed.** A pointer to a protected field reaches all of that field, no byte of
-  another, and nothing outside its record. That holds wherever the record is, so long as its address
-  is a multiple of its repaired alignment, and in every element of every array of records, however
-  deeply they're nested. A pointer to an unprotected field may still reach a protected one.
-- **Fields are as declared.** Each is at its pin, aligned, inside the record and apart from the
-  rest. Its size and alignment come from its type, its counts and any inner record's repaired
-  layout. An `ordered` record keeps its order, and a declared `align` is kept.
-- **An exact field gets no padding on its own account.** A protected field that was exact as
-  declared, and is still that size, stays exact and doesn't raise its record's alignment, except by
-  its type. If it moves, it may have to start at a multiple of its granule.
-- **There's no spare padding away from inexact fields.** In a record that needed repair, each gap is
-  only what it takes to reach a pin or the next aligned offset, whatever pads were declared. That
-  leaves out the gaps beside a protected field that was inexact as declared, or has changed size.
-- **A record that exposes nothing isn't changed,** unless one inside it changed size or alignment. A
-  file that exposes nothing, and is within any cap as declared, is never refused a repair, and comes
-  back as declared.
-- **A record's costs add up** to its growth, or to 0 if it didn't grow. A field has a `cost` only if
-  it was exposed as declared, so never if it was exact then. It has an `inner` only if the record in
-  it changed size or alignment.
-
-Also proved:
-- The declared layouts are those of C, plus any pads, pins and `align` that you wrote.
-- The declarations that `--emit` works out can give no layouts but the repaired ones, in every
-  offset, size and alignment. They have each field once, with just its old type, protection and pin,
-  and keep `ordered`. Writing them out as text is only tested.
-- A field's bounds are the machine's worst rounding on each side, no more and no less, over the
-  addresses that the record's alignment allows.
-- Every exposed field is found, and no safe field is called exposed.
-- If a pin is found to keep a record from an alignment, it really does. That field is pinned at that
-  offset, which isn't a multiple of the alignment, and every layout of the file that keeps its pins
-  aligns that record less.
-
-Checked on every run: that rearranging a record lost or repeated no field, which the proofs above
-rely on, that a record which grew has a field to charge, and that no layout is aligned to more than
-`--max-align`. If one of those failed, the command would stop with a panic, and print no layout. It
-isn't proved that it never panics.
-
-Only tested, mostly on drawn files against a model machine that tries every element at every
-address:
-- Parsing, printing and exit codes. The tests read the printed report back, and judge each row.
-- The text that `--emit` prints, with its comments and line endings, which is compared with a model
-  on untidy files. The tests also read it back, and find that it's accepted, declares the reported
-  layouts, passes `--check` and is emitted again unchanged.
-- Which bytes of which neighbors an exposed field is said to reach.
-- That the padding next to an inexact field is no more than it needs, so no old pad is left there.
-- How a record's growth is divided among the fields that may be charged for it. Each `cost` and
-  `inner` in a small record that no other holds is compared with a search, also where the record
-  has no layout while it's half repaired.
-- That valid declarations are accepted, and that a repair is found. Refusals are compared with a
-  search of small files. With nested records a repair can be missed, as above.
-- Which records give way to a pin: that one after an `ordered` record's last pin doesn't, that a
-  holder's pins are only judged once the records in it have layouts, and that a pin which is only
-  overrun after another record has given way still has the records in its way reordered.
-- That a record above the cap gets the layout and costs that it would if it were pinned there, and
-  that a cap which is already met changes nothing. Rarely, a record that's tied to a capped one is
-  aligned further than without the cap, though never above it.
-- That a record's layout and costs don't depend on those that aren't tied to it, by holding or being
-  held at any remove. Drawn files are repaired alone, and then shuffled together.
-- That a refusal names an outside pin whenever it should, which pin and record it picks, and that
-  the refused record is then repaired on its own.
-- That a record of up to ten fields grows no more than it has to, with any pins or cap, given the
-  layouts of the records in it. Each record is made small for its own sake, which isn't always best
-  for one that holds it.
 
 ## Speed
 These are seconds for files of a million fields, where all but the pinned ones are large, protected

@@ -28,6 +28,22 @@ test "prints each record's exposures and its repaired layout" with scenarios {
   })
 }
 
+const readme: [u8] = embed "../README.md"
+const router: [u8] = embed "../examples/router.txt"
+
+fn is_in_readme(text: Str) -> Bool {
+  readme.contains(text.lines().map(line => if line == "" { "" } else { "    {line}" }).join("\n"))
+}
+
+test "README.md's first example runs as it's shown" with scenarios {
+  with_tool(() => {
+    scenarios.write_file("router.txt", router)
+    outcome = run_command("router.txt")
+    expect outcome.exit_code == 0 and outcome.stdout.starts_with("record Packet")
+    expect is_in_readme(router.utf8_lossy()) and is_in_readme(outcome.stdout)
+  })
+}
+
 test "shows strides, pins, exact bounds and the costs of inner records" with scenarios {
   records = `
     record Id { key: u8[16] protected; }
