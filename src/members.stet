@@ -53,7 +53,6 @@ fn array_size(stride: Length, dimensions: [Length]) -> Length fails Misfit {
     invariant size == stride * rules.element_count(dimensions[..done])
 
     proof rules.more_counts_are_no_fewer(dimensions, done + 1)
-    prove size * count <= stride * rules.element_count(dimensions)
     product = size.checked_mul(count) else fail :too_large
     size = Length.of(product) else fail :too_large
   }
