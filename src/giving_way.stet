@@ -81,8 +81,12 @@ fn try_from(
     holders,
     limits: start,
     outcomes: List.filled(declared.size, :waiting),
-    awaited: declarations.records.map(record => held_by(record.fields).size),
+    awaited: List.filled(declared.size, 0),
     ceilings: List.filled(declared.size, none),
+  }
+
+  for its_holders in holders {
+    for holder in its_holders { trial.awaited[holder] += 1 }
   }
 
   for at in 0..declared.size { trial.lay_out(at) }
